@@ -1,0 +1,65 @@
+// Finds the one order in which a menu's layers apply. Layers are numbered here, and `beneath[n]`
+// lists the layers that have to apply before layer n.
+
+// Each of these layers has to apply after the next one, and the last after the first.
+pub data Circle { layers: List<Size> }
+
+// Returns every layer, in the order that they apply. Of the layers that could come next, the one
+// with the lowest number does.
+pub fn linearize(beneath: [List<Size>]) -> List<Size> {
+  require beneath.all(lowers => lowers.all(lower => lower < beneath.size))
+
+  // Every layer has exactly one place.
+  claim if succeeds {
+    result.size == beneath.size and every layer in result { layer < beneath.size }
+  }
+
+  claim if succeeds {
+    every i in 0..result.size { not result[..i].has(result[i]) }
+  }
+
+  // A layer comes after all that has to be beneath it.
+  claim if succeeds {
+    every i in 0..result.size {
+      every lower in beneath[result[i]] { result[..i].has(lower) }
+    }
+  }
+
+  var order = List<Size>(), is_placed = List.filled(beneath.size, false)
+  while order.size < beneath.size {
+    invariant is_placed.size == beneath.size and order.size <= beneath.size
+    invariant every layer in order { layer < beneath.size }
+    invariant every layer in 0..beneath.size { is_placed[layer] == order.has(layer) }
+    invariant every i in 0..order.size { not order[..i].has(order[i]) }
+    invariant every i in 0..order.size {
+      every lower in beneath[order[i]] { order[..i].has(lower) }
+    }
+
+    layer = first_ready(beneath, is_placed) else fail find_circle(beneath, is_placed)
+    order.push(layer)
+    is_placed[layer] = true
+  }
+
+  order
+}
+
+fn first_ready(beneath: [List<Size>], is_placed: [Bool]) -> Size? {
+  for layer, lowers in beneath {
+    if not is_placed[layer] and lowers.all(lower => is_placed[lower]) { return layer }
+  }
+
+  none
+}
+
+// When no layer is ready, each one that's left waits for another that's left, so following the
+// waits has to come back around.
+fn find_circle(beneath: [List<Size>], is_placed: [Bool]) -> Circle {
+  var path = List<Size>()
+  var layer: Size = is_placed.find(false) else panic("a layer is left")
+  loop {
+    if path.find(layer) is some(start) { return Circle { layers: copy path[start..] } }
+    path.push(layer)
+    layer = beneath[layer].first_where(lower => not is_placed[lower])
+      else panic("a layer that isn't ready waits for another")
+  }
+}
