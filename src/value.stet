@@ -1,0 +1,146 @@
+// The values that a menu's methods compute, and the operations on them.
+
+pub type Money = Decimal(2)
+
+pub type Value =
+  | number(Int)
+  | money(Money)
+  | truth(Bool)
+  | text(Text)
+  | ingredient(Text)
+  | list(List<Value>)  // Lists are flat: one that's put in another is spliced into it.
+
+// An operation that can't be done. The interpreter adds where it was tried.
+pub data Misuse { message: Text }
+
+pub table Operator | symbol: Str {
+  add              | "+"
+  subtract         | "-"
+  multiply         | "*"
+  divide           | "/"
+  equal            | "=="
+  unequal          | "!="
+  less             | "<"
+  at_most          | "<="
+  greater          | ">"
+  at_least         | ">="
+}
+
+// The methods that every list has.
+pub table ListMethod | arity: Int {
+  has                | 1
+  count              | 1
+  without            | 1
+  replace            | 2
+  add_before         | 2
+  add_after          | 2
+}
+
+pub fn show_money(amount: Money) -> Text {
+  digits = amount.text()
+  if digits.strip_prefix("-") is some(unsigned) { "-${unsigned}" } else { "${digits}" }
+}
+
+// Returns an ingredient's name as the kitchen reads it.
+pub fn spoken(name: Str) -> Text { name.replace("_", " ") }
+
+// Returns the value as a menu author would write it.
+pub fn Value.source(self) -> Text {
+  match self {
+    :number(number) => "{number}"
+    :money(amount) => show_money(amount)
+    :truth(truth) => "{truth}"
+    :text(text) => "\"" + text.replace("\\", "\\\\").replace("\"", "\\\"") + "\""
+    :ingredient(name) => name
+    :list(items) => "[" + items.map(item => item.source()).join(", ") + "]"
+  }
+}
+
+pub fn Value.kind(self) -> Str {
+  match self {
+    :number(_) => "a number"
+    :money(_) => "money"
+    :truth(_) => "true or false"
+    :text(_) => "text"
+    :ingredient(_) => "an ingredient"
+    :list(_) => "a list"
+  }
+}
+
+// Wherever a list is wanted, any other value stands for a list of just itself.
+pub fn Value.items(self) -> List<Value> {
+  if self is :list(items) { items } else { [self] }
+}
+
+pub fn Operator.apply(self, left: Value, right: Value) -> Value {
+  match (self, left, right) {
+    (:add, :number(a), :number(b)) => :number(in_range(a.checked_add(b)))
+    (:add, :money(a), :money(b)) => :money(in_range(a.checked_add(b)))
+    (:add, :text(_), _) | (:add, _, :text(_)) => :text(as_words(left) + as_words(right))
+    (:subtract, :number(a), :number(b)) => :number(in_range(a.checked_sub(b)))
+    (:subtract, :money(a), :money(b)) => :money(in_range(a.checked_sub(b)))
+    (:multiply, :number(a), :number(b)) => :number(in_range(a.checked_mul(b)))
+    (:multiply, :money(a), :number(b)) | (:multiply, :number(b), :money(a)) =>
+      :money(in_range(a.mul_div(b, 1, :half_up)))
+    (:divide, _, :number(0)) => fail Misuse { message: "can't divide by zero" }
+    (:divide, :number(a), :number(b)) => :number(in_range(a.checked_div(b)))
+    (:divide, :money(a), :number(b)) => :money(in_range(a.mul_div(1, b, :half_up)))
+    (:equal, _, _) if left.kind() == right.kind() => :truth(left == right)
+    (:unequal, _, _) if left.kind() == right.kind() => :truth(left != right)
+    (:less, _, _) if amounts(left, right) is some((a, b)) => :truth(a < b)
+    (:at_most, _, _) if amounts(left, right) is some((a, b)) => :truth(a <= b)
+    (:greater, _, _) if amounts(left, right) is some((a, b)) => :truth(a > b)
+    (:at_least, _, _) if amounts(left, right) is some((a, b)) => :truth(a >= b)
+    (:add, :list(_), _) | (:add, _, :list(_)) => fail adding_a_list()
+    else => fail Misuse { message: "can't use {@symbol} on {left.kind()} and {right.kind()}" }
+  }
+}
+
+fn in_range<T>(take result: T?) -> T {
+  result else fail Misuse { message: "the result is too large" }
+}
+
+fn amounts(left: Value, right: Value) -> (Int, Int)? {
+  match (left, right) {
+    (:number(a), :number(b)) => (a, b)
+    (:money(a), :money(b)) => (a.units, b.units)
+    else => none
+  }
+}
+
+fn as_words(value: Value) -> Text {
+  match value {
+    :text(text) => text
+    :ingredient(name) => spoken(name)
+    :number(_) | :money(_) | :truth(_) => value.source()
+    :list(_) => fail adding_a_list()
+  }
+}
+
+fn adding_a_list() -> Misuse {
+  Misuse { message: "can't use + on a list: write [a, b] to join two" }
+}
+
+// The first argument says which items to look for, and the second what to put in.
+pub fn ListMethod.call(self, list: [Value], arguments: [Value]) -> Value {
+  require arguments.size == @arity
+
+  sought = arguments[0].items()
+  match self {
+    :has => :truth(list.any(item => sought.has(item)))
+    :count => :number(list.count(item => sought.has(item)))
+    :without => rewrite(list, sought, _ => [])
+    :replace => rewrite(list, sought, _ => arguments[1].items())
+
+    // Adding nothing here would leave a customer paying for a topping that never arrives.
+    :add_before | :add_after if not list.any(item => sought.has(item)) => fail Misuse {
+      message: "{@name} can't find {arguments[0].source()} in the list",
+    }
+    :add_before => rewrite(list, sought, item => arguments[1].items() + item.items())
+    :add_after => rewrite(list, sought, item => item.items() + arguments[1].items())
+  }
+}
+
+fn rewrite(list: [Value], sought: [Value], replacement: fn(Value) -> List<Value>) -> Value {
+  :list(list.flat_map(item => if sought.has(item) { replacement(item) } else { item.items() }))
+}

@@ -1,0 +1,57 @@
+fn foods(names: Str) -> Value { :list(names.words().map(name => Value.ingredient(name))) }
+
+test "money is multiplied exactly, and divided to the nearest cent" {
+  expect Operator.multiply.apply(:number(3), :money(0.35)) == :money(1.05)
+  expect Operator.divide.apply(:money(0.05), :number(2)) == :money(0.03)
+  expect Operator.divide.apply(:money(-0.05), :number(2)) == :money(-0.03)
+  expect Operator.divide.apply(:money(1.00), :number(-3)) == :money(-0.33)
+  expect Operator.divide.apply(:number(7), :number(2)) == :number(3)
+}
+
+test "money and numbers don't mix" {
+  operator = each(Operator.add, :subtract, :equal, :unequal, :less, :at_least)
+  expect operator.apply(:money(1.00), :number(1)) fails Misuse {
+    message: "can't use {operator.symbol} on money and a number",
+  }
+}
+
+test "overflow and division by zero are refused" {
+  too_large = Misuse { message: "the result is too large" }
+  expect Operator.add.apply(:number(Int.max_value()), :number(1)) fails too_large
+  expect Operator.multiply.apply(:money(2.00), :number(Int.max_value())) fails too_large
+  expect Operator.divide.apply(:number(Int.min_value()), :number(-1)) fails too_large
+  expect Operator.divide.apply(:money(1.00), :number(0)) fails Misuse {
+    message: "can't divide by zero",
+  }
+}
+
+test "no operands make an operator panic" (operator: Operator, left: Value, right: Value) {
+  _ = operator.apply(left, right) catch _ { return }
+}
+
+test "text joins with anything but a list" {
+  expect Operator.add.apply(:text("Grill the "), :ingredient("beef_patty"))
+    == :text("Grill the beef patty")
+  expect Operator.add.apply(:money(-0.50), :text(" off")) == :text("-$0.50 off")
+  expect Operator.add.apply(:text("Grill"), foods("beef")) fails adding_a_list()
+}
+
+test "a list's methods act on every item that's sought" {
+  list = foods("bun beef ham beef").items()
+  expect ListMethod.has.call(list, [foods("egg ham")]) == :truth(true)
+  expect ListMethod.has.call(list, [foods("egg")]) == :truth(false)
+  expect ListMethod.count.call(list, [foods("beef ham")]) == :number(3)
+  expect ListMethod.without.call(list, [:ingredient("beef")]) == foods("bun ham")
+  expect ListMethod.replace.call(list, [foods("beef"), foods("a b")]) == foods("bun a b ham a b")
+  expect ListMethod.add_before.call(list, [foods("beef"), foods("a")])
+    == foods("bun a beef ham a beef")
+  expect ListMethod.add_after.call(list, [foods("beef"), foods("a")])
+    == foods("bun beef a ham beef a")
+}
+
+test "a topping with nowhere to go is refused" {
+  method = each(ListMethod.add_before, :add_after)
+  expect method.call(foods("bun").items(), [:ingredient("beef"), foods("cheese")]) fails Misuse {
+    message: "{method.name} can't find beef in the list",
+  }
+}
