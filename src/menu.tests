@@ -1,0 +1,40 @@
+// Returns the menu's layers in order, or else its mistake.
+fn loaded(source: Str) -> Text {
+  menu = load(source) catch mistake { return mistake.message }
+  menu.layers.map(layer => layer.name).join(" ")
+}
+
+test "dishes apply before mixins, and otherwise the file's order holds" {
+  expect loaded(`mixin z {} dish d {} mixin a {} dish c {}`) == "d c z a"
+}
+
+test "extends, after and before each override the file's order" {
+  expect loaded(`mixin a extends b {} mixin b {}`) == "b a"
+  expect loaded(`mixin a after b {} mixin b {}`) == "b a"
+  expect loaded(`mixin a {} mixin b before a {}`) == "b a"
+  expect loaded(`mixin m {} dish a extends b {} dish b {}`) == "b a m"
+}
+
+test "a layer's links follow the layers to their new positions" {
+  menu = load(`mixin a extends b for d excludes c {} mixin b {} mixin c {} dish d with c {}`)
+  expect menu.names([0, 1, 2, 3]) == ["d", "b", "a", "c"]
+  expect menu.layers[0].comes_with == [3]
+  expect menu.layers[2] is Layer { parents: [1], only_for: [0], excludes: [3], .. }
+}
+
+test "rules that contradict each other are refused" {
+  expect loaded(`mixin a extends b before c {} mixin b after c {} mixin c {}`)
+    == "the layers have no consistent order: a applies after b, which applies after c, "
+      + "which applies after a"
+  expect loaded(`dish a extends a {}`) == "the layers have no consistent order: a applies after a"
+}
+
+test "a name is defined once, and used as what it is" {
+  expect loaded(`dish a {} mixin a {}`) == "`a` is defined twice"
+  expect loaded("ingredient a group a = a") == "`a` is defined twice"
+  expect loaded(`dish a { price = $1 price = $2 }`) == "`price` is defined twice"
+  expect loaded("ingredient a group g = a group h = g") == "no ingredient is named `g`"
+  expect loaded(`mixin a after b {}`) == "no mixin is named `b`"
+  expect loaded(`mixin a {} dish b extends a {}`) == "no dish is named `a`"
+  expect loaded(`ingredient bacon mixin bacon {}`) == "bacon"
+}
