@@ -40,7 +40,7 @@ pub fn parse(edit input: Reader) -> Expression {
 
 // Parses an expression whose operators all bind at least as tightly as `loosest`.
 fn parse_at(edit input: Reader, loosest: Level) -> Expression {
-  max_depth 1000  // This only keeps the stack from overflowing.
+  max_depth 500  // This only keeps the stack from overflowing.
 
   at = input.peek().at
   first = Expression { form: parse_operand(edit input), at }
@@ -122,7 +122,7 @@ fn parse_operand(edit input: Reader) -> Form {
 }
 
 fn parse_choice(edit input: Reader) -> Form {
-  max_depth 1000  // Each `else if` is a level.
+  max_depth 500  // Each `else if` is a level.
 
   condition = parse_until(edit input, "\{")
   if_true = parse_until(edit input, "}")

@@ -1,0 +1,186 @@
+// Works out which layers an order has. A stack lists them from the bottom up.
+import ./declarations { Kind, Order }
+import ./menu { Layer, Menu, parents_come_first, unknown_layer }
+import ./reader { Name }
+
+// An order with nothing left of the sequence of its taps.
+pub data Selection { dish: Size, options: List<Size> }
+
+pub fn select(menu: Menu, order: Order) -> Selection {
+  claim if succeeds { is_first_dish_named(menu, result.dish, order.dish.text) }
+  claim if succeeds {
+    rises(result.options) and every option in result.options { option < menu.layers.size }
+  }
+
+  claim if succeeds {
+    every layer in 0..menu.layers.size {
+      result.options.has(layer) == any tap in order.taps { tap.text == menu.layers[layer].name }
+    }
+  }
+
+  dish = find(menu, :dish, order.dish)
+  for tap in order.taps { _ = find(menu, :mixin, tap) }
+  Selection { dish, options: positions(menu.layers.map(layer => is_tapped(layer, order.taps))) }
+}
+
+// The same options, tapped in any sequence and any number of times, make the same selection.
+pub proof fn sequence_of_taps_is_ignored(menu: Menu, a: Order, b: Order) {
+  require a.dish.text == b.dish.text
+  require every tap in a.taps {
+    any other in b.taps { other.text == tap.text }
+  }
+
+  require every tap in b.taps {
+    any other in a.taps { other.text == tap.text }
+  }
+
+  claim if select(menu, a) returns first {
+    if select(menu, b) returns second { identical(first, second) }
+  }
+
+  if select(menu, a) returns first {
+    if select(menu, b) returns second {
+      prove every layer in 0..menu.layers.size {
+        first.options.has(layer) == second.options.has(layer)
+      }
+
+      prove every option in first.options { second.options.has(option) }
+      prove every option in second.options { first.options.has(option) }
+      same_members_sorted(first.options, second.options, (x, y) => x < y)
+    }
+  }
+}
+
+spec fn is_first_dish_named(menu: Menu, dish: Size, name: Str) -> Bool {
+  dish < menu.layers.size and every i in 0..=dish {
+    (menu.layers[i].kind == :dish and menu.layers[i].name == name) == (i == dish)
+  }
+}
+
+fn find(menu: Menu, kind: Kind, name: Name) -> Size {
+  menu.layers.find_where(layer => layer.kind == kind and layer.name == name.text)
+    else fail unknown_layer(kind, name)
+}
+
+fn is_tapped(layer: Layer, taps: [Name]) -> Bool { taps.any(tap => tap.text == layer.name) }
+
+// Returns the stack of a dish with these options. With none, that's the standard dish.
+pub fn stack(menu: Menu, dish: Size, options: [Size]) -> List<Size> {
+  claim rises(result)
+
+  // Nothing is left out.
+  claim result.has(dish) and every option in options { result.has(option) }
+  claim every layer in result {
+    every parent in menu.layers[layer].parents { result.has(parent) }
+  }
+
+  claim every base in with_ancestors(menu.layers, [dish]) {
+    every mixin in menu.layers[base].comes_with { result.has(mixin) }
+  }
+
+  // Nothing is there without a reason.
+  claim every layer in result {
+    layer == dish or options.has(layer) or any other in result {
+      menu.layers[other].parents.has(layer) or menu.layers[other].comes_with.has(layer)
+    }
+  }
+
+  bases = with_ancestors(menu.layers, [dish])
+  included = bases.flat_map(base => menu.layers[base].comes_with)
+  layers = with_ancestors(menu.layers, options + bases[..] + included[..])
+  prove every base in bases { layers.has(base) }
+  prove every base in bases {
+    base == dish or any child in layers { menu.layers[child].parents.has(base) }
+  }
+
+  prove every mixin in included {
+    any base in layers { menu.layers[base].comes_with.has(mixin) }
+  }
+
+  layers
+}
+
+fn with_ancestors(layers: [Layer], picked: [Size]) -> List<Size> {
+  require parents_come_first(layers)
+
+  claim rises(result)
+  claim every layer in result { layer < layers.size }
+  claim every layer in picked { result.has(layer) }
+  claim every layer in result {
+    every parent in layers[layer].parents { result.has(parent) }
+  }
+
+  claim every layer in result {
+    picked.has(layer) or any child in result { layers[child].parents.has(layer) }
+  }
+
+  var is_in = List.filled(layers.size, false)
+  mark(edit is_in, picked)
+
+  // Going from the top down, a layer's children have all been seen by the time that it's reached.
+  for layer in reverse 0..layers.size {
+    invariant is_in.size == layers.size and every each in picked { is_in[each] }
+    invariant every child in layer..layers.size {
+      if is_in[child] {
+        every parent in layers[child].parents { is_in[parent] }
+      }
+    }
+
+    invariant every each in 0..layers.size {
+      if is_in[each] {
+        picked.has(each)
+          or any child in layer..layers.size { is_in[child] and layers[child].parents.has(each) }
+      }
+    }
+
+    if is_in[layer] { mark(edit is_in, layers[layer].parents) }
+  }
+
+  positions(is_in)
+}
+
+fn mark(edit flags: List<Bool>, chosen: [Size]) {
+  claim flags.size == (old flags).size and every position in chosen { position < flags.size }
+  claim every i in 0..flags.size { flags[i] == ((old flags)[i] or chosen.has(i)) }
+
+  for position in chosen { flags[position] = true }
+}
+
+// Layers that rise are in the menu's order, and none of them comes twice.
+spec fn rises(stack: [Size]) -> Bool {
+  every j in 0..stack.size {
+    every i in 0..j { stack[i] < stack[j] }
+  }
+}
+
+fn positions(flags: [Bool]) -> List<Size> {
+  claim rises(result)
+  claim every position in result { position < flags.size and flags[position] }
+  claim every position in 0..flags.size {
+    if flags[position] { result.has(position) }
+  }
+
+  var found = List<Size>()
+  for position, flag in flags {
+    if flag { found.push(position) }
+  }
+
+  found
+}
+
+// Returns why the menu doesn't allow this stack, or none if it does.
+pub fn objection(menu: Menu, dish: Size, stack: [Size]) -> Text? {
+  for position in stack {
+    layer = menu.layers[position]
+    if not layer.only_for.is_empty() and not layer.only_for.any(base => stack.has(base)) {
+      bases = menu.names(layer.only_for).join(" or ")
+      return "{layer.name} is for {bases}, not {menu.layers[dish].name}"
+    }
+
+    if layer.excludes.first_where(rival => stack.has(rival)) is some(rival) {
+      return "{layer.name} can't be combined with {menu.layers[rival].name}"
+    }
+  }
+
+  none
+}

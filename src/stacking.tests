@@ -1,0 +1,45 @@
+import ./menu { load }
+
+const source = `
+  dish burger {}
+  dish cheeseburger extends burger with cheesy {}
+  dish royale extends cheeseburger {}
+  dish salad {}
+  mixin grilled {}
+  mixin double extends grilled for burger {}
+  mixin bacon extends grilled {}
+  mixin cheesy {}
+  mixin vegan excludes cheesy, bacon {}
+  `
+
+// Returns the stack of an order such as "burger double", or else why it's refused.
+fn stacked(words: Str) -> Text {
+  menu = load(source)
+  names = words.words().map(word => Name { text: word, at: none })
+  selection = select(menu, Order { dish: names[0], taps: copy names[1..] }) catch mistake {
+    return mistake.message
+  }
+
+  layers = stack(menu, selection.dish, selection.options)
+  objection(menu, selection.dish, layers) else menu.names(layers).join(" ")
+}
+
+test "a layer that's inherited by two routes, or tapped twice, is stacked once" {
+  expect stacked(
+    each("burger double bacon", "burger bacon double", "burger bacon grilled double bacon")
+  ) == "burger grilled double bacon"
+}
+
+test "the mixins that a dish comes with are inherited, and take their usual place" {
+  expect stacked("royale") == "burger cheeseburger royale cheesy"
+  expect stacked("cheeseburger cheesy double") == "burger cheeseburger grilled double cheesy"
+}
+
+test "an order that the menu doesn't allow is refused" {
+  expect stacked("salad double") == "double is for burger, not salad"
+  expect stacked(each("salad vegan bacon", "salad bacon vegan"))
+    == "vegan can't be combined with bacon"
+  expect stacked("royale vegan") == "vegan can't be combined with cheesy"
+  expect stacked("double") == "no dish is named `double`"
+  expect stacked("burger salad") == "no mixin is named `salad`"
+}
