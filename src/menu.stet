@@ -1,6 +1,7 @@
 // A menu whose names have been checked, with its layers in the order that they apply.
 import ./declarations { Declarations, Kind, Order, Relation }
 import ./expression { Expression }
+import ./lint
 import ./mistake { Mistake }
 import ./ordering
 import ./reader { Name }
@@ -30,6 +31,7 @@ pub fn parents_come_first(layers: [Layer]) -> Bool {
 pub fn load(source: Str) -> Menu {
   written = declarations.parse(source)
   foods = define_foods(written)
+  lint.check_methods(written.layers, foods)
   arranged = arrange(written.layers)
   index = Index.of(arranged)
   Menu { layers: arranged.map(layer => resolve(layer, index)), foods, samples: written.orders }

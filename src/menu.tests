@@ -38,3 +38,30 @@ test "a name is defined once, and used as what it is" {
   expect loaded(`mixin a {} dish b extends a {}`) == "no dish is named `a`"
   expect loaded(`ingredient bacon mixin bacon {}`) == "bacon"
 }
+
+test "a misspelled name is found wherever it is in a method" {
+  body = each(
+    "x",
+    "[1, x]",
+    "not x",
+    "1 + x",
+    "true and x",
+    "next.replace(1, x)",
+    "x.count(1)",
+    `if x { 1 } else { 1 }`,
+    `if true { x } else { 1 }`,
+    `if true { 1 } else { x }`,
+    `for x in x { 1 }`,
+    `for y in 1 { x }`,
+    `[for x in 1 { x }, x]`,
+  )
+  expect loaded("dish a \{ price = {body} }") == "no ingredient or group is named `x`"
+}
+
+test "a method has to be both defined and called" {
+  expect loaded(`dish a { price = self.cost }`) == "no layer defines `cost`"
+  expect loaded(`mixin a { prise = next + $1 }`) == "nothing calls the method `prise`"
+  expect loaded(`dish a { price = cost cost = $1 }`)
+    == "no ingredient or group is named `cost`: to call the method, write self.cost"
+  expect loaded(`dish a { price = self.cost } mixin b { cost = for x in next { x } }`) == "a b"
+}
