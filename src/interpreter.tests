@@ -1,0 +1,89 @@
+import ./menu { load }
+
+// Cooks all of a menu's layers, on top of a plain burger.
+fn cook_all(layers: Str) -> Plate {
+  menu = load(
+    `
+      ingredient bun, beef, tofu, cheese
+      group patties = beef, tofu
+      dish burger { patty = beef  ingredients = [bun, self.patty]  price = $5 }
+      `
+      + layers
+  )
+  cook(menu, List.filled_by(menu.layers.size, layer => layer))
+}
+
+fn refusal(layers: Str) -> Text {
+  _ = cook_all(layers) catch mistake { return mistake.message }
+  "accepted"
+}
+
+test "next calls the nearest layer beneath that has the method" {
+  expect cook_all(`mixin a { price = next + $1 } mixin b {} mixin c { price = next * 2 }`).price
+    == 12
+  expect cook_all(`mixin c { price = next * 2 } mixin a { price = next + $1 }`).price == 11
+}
+
+test "self calls the topmost layer, even from the bottom one" {
+  expect cook_all(`mixin meatless { patty = tofu }`).ingredients == ["bun", "tofu"]
+}
+
+test "instructions start empty" {
+  expect cook_all("").instructions.is_empty()
+  expect cook_all(`mixin a { instructions = [next, "Grill the " + self.patty] }`).instructions
+    == ["Grill the beef"]
+}
+
+test "loops and choices splice their lists" {
+  plate = cook_all(`
+    mixin a {
+      ingredients = for x in next {
+        if patties.has(x) { for x in [x, cheese] { [x, x] } } else { [] }
+      }
+    }
+    `)
+  expect plate.ingredients == ["beef", "beef", "cheese", "cheese"]
+}
+
+test "and, or and if only run what they need" {
+  plate = cook_all(`
+    mixin a {
+      price = if (false and 1 / 0 == 1) or not (true or 1 / 0 == 1) { $1 / 0 } else { $2 }
+    }
+    `)
+  expect plate.price == 2
+}
+
+test "a method runs once, however often it's called" {
+  plate = cook_all(`mixin a { price = next + next + $1 * self.ingredients.count(self.patty) }`)
+  expect plate.price == 11
+  expect plate.calls.map(call => (call.layer, call.method, call.depth))
+    == [(0, "ingredients", 0), (0, "patty", 1), (1, "price", 0), (0, "price", 1)]
+}
+
+test "a layer that doesn't call next hides those beneath" {
+  plate = cook_all(`mixin a { price = next / 0 } mixin b { price = $0 }`)
+  expect plate.price == 0 and not plate.calls.any(call => call.layer == 1)
+}
+
+test "a dish that can't be made is refused" {
+  expect refusal(`mixin a { price = next - $5.01 }`) == "`price` is below zero: -$0.01"
+  expect refusal(`mixin a { price = 5 }`) == "`price` has to be money, not a number"
+  expect refusal(`mixin a { ingredients = [next, "ham"] }`)
+    == "`ingredients` can't hold text: \"ham\""
+  expect refusal(`mixin a { instructions = bun }`) == "`instructions` can't hold an ingredient: bun"
+  expect refusal(`mixin a { price = next + 1 }`) == "can't use + on money and a number"
+  expect refusal(`mixin a { price = not 1 }`) == "expected true or false, but this is a number"
+  expect refusal(`mixin a { price = self.fee  fee = next }`) == "no layer beneath a defines `fee`"
+  expect refusal(`mixin a { patty = self.ingredients }`)
+    == "burger.ingredients needs its own answer"
+  expect cook(load(`dish a { ingredients = [] }`), [0]) fails Mistake {
+    at: none,
+    message: "no layer of this dish defines `price`",
+  }
+}
+
+test "calls that are nested too deeply are refused, and don't overflow the stack" {
+  layers = List.filled_by(2000, n => "mixin m{n} \{ price = next }").join("\n")
+  expect refusal(layers) == "`price` makes calls that are nested too deeply"
+}
