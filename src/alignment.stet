@@ -1,0 +1,50 @@
+// Matches up two versions of a list.
+import diff
+
+// The new list, cut into what comes before all of the old items, and what each of them became.
+// An item that's unchanged became just itself, and one that's gone became nothing.
+pub data Alignment { first: List<Text>, became: List<List<Text>> }
+
+pub fn align(before: [Text], after: [Text]) -> Alignment {
+  claim result.became.size == before.size
+  claim result.first + result.became.flat_map(piece => piece) == after
+
+  cuts = choose_cuts(before, after)
+  var start: Size = if before.is_empty() { after.size } else { cuts[0] }
+  first = copy after[..start]
+  var became = List<List<Text>>()
+  for i in 0..before.size {
+    invariant became.size == i and start <= after.size
+    invariant first + became.flat_map(piece => piece) == after[..start]
+    invariant if i == before.size { start == after.size }
+
+    end: Size = if i + 1 < before.size { cuts[i + 1] } else { after.size }
+    became.push(copy after[start..end])
+    start = end
+  }
+
+  Alignment { first, became }
+}
+
+// Returns where each old item's piece begins. Any cuts would be correct, so this only decides how
+// short a ticket is.
+fn choose_cuts(before: [Text], after: [Text]) -> List<Size> {
+  var cuts = List<Size>(), start: Size = 0
+  for change in diff.items(before, after) {
+    :same(old_position, new_position) = change else continue
+    cut_gap(edit cuts, old_position - cuts.size, start, new_position)
+    cuts.push(new_position)
+    start = new_position + 1
+  }
+
+  cut_gap(edit cuts, before.size - cuts.size, start, after.size)
+  cuts
+}
+
+// Shares the new items from `start` to `end` among the old ones that they replace: one each if
+// there are as many, and otherwise all to the first.
+fn cut_gap(edit cuts: List<Size>, replaced: Size, start: Size, end: Size) {
+  for i in 0..replaced {
+    cuts.push(if i == 0 or replaced == end - start { start + i } else { end })
+  }
+}
