@@ -1,0 +1,147 @@
+// The changes that turn the standard dish's ingredients into an order's.
+import ./alignment { align }
+import ./value { spoken }
+
+// Every change names an item of the standard dish, so a cook can make them in any order.
+pub data Changes { first: List<Text>, edits: List<Edit> }
+
+// `nth` picks one of several such ingredients, counting from 1. If it's none, each one changes.
+pub data Edit { ingredient: Text, nth: Int?, becomes: List<Text> }
+
+pub fn between(standard: [Text], wanted: [Text]) -> Changes {
+  claim applied(result, standard) == wanted
+
+  // No two edits give orders about the same item.
+  claim every i in 0..standard.size {
+    every a in result.edits {
+      every b in result.edits {
+        if names(a, standard, i) and names(b, standard, i) { a.becomes == b.becomes }
+      }
+    }
+  }
+
+  // No edit is idle.
+  claim every change in result.edits { change.becomes != [change.ingredient] }
+
+  alignment = align(standard, wanted)
+  edits = edits_for(standard, alignment.became)
+  proof flat_map_same(
+    range_list(0, standard.size),
+    i => outcome(edits, standard, i),
+    alignment.became,
+    piece => piece,
+  )
+  Changes { first: alignment.first, edits }
+}
+
+// What a cook makes by following the changes.
+spec fn applied(changes: Changes, standard: [Text]) -> [Text] {
+  changes.first + range_list(0, standard.size).flat_map(i => outcome(changes.edits, standard, i))
+}
+
+spec fn outcome(edits: [Edit], standard: [Text], i: Int) -> [Text] {
+  if not 0 <= i < standard.size { return [] }
+  match edits.first_where(change => names(change, standard, i)) {
+    some(change) => change.becomes
+    none => [standard[i]]
+  }
+}
+
+spec fn names(change: Edit, standard: [Text], i: Int) -> Bool {
+  0 <= i < standard.size
+    and standard[i] == change.ingredient
+    and (change.nth is none or change.nth == standard[..i].count_of(standard[i]) + 1)
+}
+
+fn edits_for(standard: [Text], became: [List<Text>]) -> List<Edit> {
+  require became.size == standard.size
+
+  claim every i in 0..standard.size {
+    every change in result {
+      if names(change, standard, i) { change.becomes == became[i] }
+    }
+  }
+
+  claim every i in 0..standard.size {
+    became[i] == [standard[i]] or any change in result { names(change, standard, i) }
+  }
+
+  claim every change in result { change.becomes != [change.ingredient] }
+
+  var edits = List<Edit>()
+  for at in 0..standard.size {
+    invariant every i in 0..standard.size {
+      every change in edits {
+        if names(change, standard, i) { change.becomes == became[i] }
+      }
+    }
+
+    invariant every i in 0..at {
+      became[i] == [standard[i]] or any change in edits { names(change, standard, i) }
+    }
+
+    invariant every change in edits { change.becomes != [change.ingredient] }
+
+    if became[at] != [standard[at]] { edits.push_unique(edit_at(standard, became, at)) }
+  }
+
+  edits
+}
+
+fn edit_at(standard: [Text], became: [List<Text>], at: Size) -> Edit {
+  require became.size == standard.size, at < standard.size
+
+  claim names(result, standard, at) and result.becomes == became[at]
+  claim every i in 0..standard.size {
+    if names(result, standard, i) { became[i] == became[at] }
+  }
+
+  ingredient = standard[at]
+  all_alike = every i in 0..standard.size { standard[i] != ingredient or became[i] == became[at] }
+  nth: Int? = if all_alike { none } else { standard[..at].count(other => other == ingredient) + 1 }
+  prove every i in 0..standard.size {
+    if i != at and standard[i] == ingredient {
+      standard[..i].count_of(ingredient) != standard[..at].count_of(ingredient)
+    }
+  } by {
+    count_rises(standard, min(i, at), max(i, at))
+  }
+
+  Edit { ingredient, nth, becomes: became[at] }
+}
+
+proof fn count_rises(items: [Text], low: Int, high: Int) {
+  require 0 <= low < high <= items.size
+
+  claim items[..low].count_of(items[low]) < items[..high].count_of(items[low])
+
+  if low + 1 < high { count_rises(items, low, high - 1) }
+}
+
+// Names are in lower case, so the words in capitals can't be taken for part of one.
+pub fn Edit.wording(self, standard: [Text]) -> Text {
+  name = spoken(@ingredient)
+  target = match @nth {
+    some(nth) => "{name} #{nth}"
+    none if standard.count(other => other == @ingredient) > 1 and not @becomes.is_empty() =>
+      "EACH {name}"
+    none => name
+  }
+
+  if @becomes.is_empty() { return "NO {target}" }
+  if @becomes[0] == @ingredient { return "ADD {listed(@becomes[1..])} AFTER {target}" }
+  "SUB {listed(@becomes)} FOR {target}"
+}
+
+pub fn Changes.wording_of_first(self) -> Text? {
+  if @first.is_empty() { none } else { "ADD {listed(@first)} FIRST" }
+}
+
+fn listed(ingredients: [Text]) -> Text {
+  var runs = List<Text>()
+  for run in ingredients.chunks_by(ingredient => ingredient[..]) {
+    runs.push(if run.size == 1 { spoken(run[0]) } else { "{run.size}x {spoken(run[0])}" })
+  }
+
+  runs.join(", ")
+}
