@@ -1,4 +1,5 @@
 import ./menu { load }
+import ./orders { order_of }
 
 const source = `
   dish burger {}
@@ -15,10 +16,7 @@ const source = `
 // Returns the stack of an order such as "burger double", or else why it's refused.
 fn stacked(words: Str) -> Text {
   menu = load(source)
-  names = words.words().map(word => Name { text: word, at: none })
-  selection = select(menu, Order { dish: names[0], taps: copy names[1..] }) catch mistake {
-    return mistake.message
-  }
+  selection = select(menu, order_of(words)) catch mistake { return mistake.message }
 
   layers = stack(menu, selection.dish, selection.options)
   objection(menu, selection.dish, layers) else menu.names(layers).join(" ")

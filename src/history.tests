@@ -1,0 +1,53 @@
+import ./menu { load }
+import ./orders { history_of }
+
+const source = `
+  ingredient bun, beef, tofu, cheese
+  dish sandwich { ingredients = [bun, self.patty] }
+  dish burger extends sandwich { patty = beef  price = $5  instructions = "Grill " + self.patty }
+  dish cheeseburger extends burger with cheesy {}
+  mixin double { ingredients = next.add_after(self.patty, self.patty)  price = next + $2 }
+  mixin meatless { patty = tofu }
+  mixin cheesy {
+    ingredients = next.add_after(self.patty, cheese)
+    price = next + $0.50 * self.ingredients.count(cheese)
+  }
+  mixin coupon { price = next - $6 }
+  mixin delivery { price = next + $3 }
+  `
+
+fn traced(order: Str, listing: Listing) -> List<Text> {
+  menu = load(source)
+  history_of(menu, order)
+    .trace(listing)
+    .map(line => "{line.text}: {menu.names(line.layers).join(" ")}")
+}
+
+fn billed(order: Str) -> List<Text> {
+  menu = load(source)
+  history_of(menu, order)
+    .bill()
+    .map(charge => "{charge.amount} {menu.names(charge.layers).join(" ")}")
+}
+
+test "an item is traced to the layer that added it, and those that swapped it" {
+  expect traced("burger meatless double", :ingredients)
+    == ["bun: sandwich burger", "tofu: sandwich burger meatless", "tofu: double meatless"]
+  expect traced("burger meatless", :instructions) == ["Grill tofu: sandwich burger meatless"]
+}
+
+test "an option goes beneath a mixin that the dish comes with, if the menu says so" {
+  history = history_of(load(source), "cheeseburger double")
+  expect history.standard().ingredients == ["bun", "beef", "cheese"]
+  expect history.served().ingredients == ["bun", "beef", "cheese", "beef", "cheese"]
+  expect billed("cheeseburger double") == ["5.00 sandwich burger", "0.50 cheesy", "2.50 double"]
+}
+
+test "only the standard dish and the whole order have to work" {
+  expect billed("burger coupon delivery") == ["5.00 sandwich burger", "-3.00 coupon delivery"]
+  expect billed("burger coupon") fails Mistake { message: "`price` is below zero: -$1.00", .. }
+  expect billed("sandwich meatless") fails Mistake {
+    message: "no layer of this dish defines `patty`",
+    ..,
+  }
+}
