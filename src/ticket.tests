@@ -1,0 +1,49 @@
+import ./menu { load }
+import ./orders { history_of }
+
+const source = `
+  ingredient paper, bun, beef, tofu, onion, cheese
+  dish burger {
+    patty = beef
+    toppings = onion
+    ingredients = [bun, self.patty, self.toppings]
+    instructions = ["Toast", "Grill", "Wrap"]
+    price = $5
+  }
+  mixin double { ingredients = next.add_after(self.patty, self.patty) }
+  mixin meatless { patty = tofu }
+  mixin plain { toppings = [] }
+  mixin onions { toppings = onion }
+  mixin to_go { ingredients = [paper, next]  price = next + $0.10 }
+  mixin untoasted { instructions = next.without("Toast") }
+  mixin well_done { instructions = next.add_after("Grill", "Grill again") }
+  mixin toast_last { instructions = [next.without("Toast"), "Toast"] }
+  dish pile { ingredients = [bun, beef, onion]  price = $1 }
+  mixin flip { ingredients = [beef, bun, onion] }
+  mixin flop { ingredients = [onion, beef, bun] }
+  `
+
+fn ticket(order: Str) -> List<Text> {
+  menu = load(source)
+  lines(history_of(menu, order)).map(line => "{line.text} [{menu.names(line.layers).join(" ")}]")
+}
+
+test "the standard dish has nothing on its ticket, however it was reached" {
+  expect ticket(each("burger", "burger plain onions")).is_empty()
+}
+
+test "each line names the options that caused it, and no others" {
+  expect ticket("burger to_go meatless")
+    == ["ADD paper FIRST [to_go]", "SUB tofu FOR beef [meatless]"]
+  expect ticket("burger plain untoasted") == ["NO onion [plain]", "SKIP: Toast [untoasted]"]
+  expect ticket("burger meatless double") == ["SUB 2x tofu FOR beef [double meatless]"]
+}
+
+test "steps that are new or have moved are on the ticket" {
+  expect ticket("burger well_done") == ["STEP 3: Grill again [well_done]"]
+  expect ticket("burger toast_last") == ["STEP 3: Toast [toast_last]"]
+}
+
+test "a line has a layer to blame even when options only shuffle the dish" {
+  expect ticket("pile flip flop").all(line => not line.ends_with("[]"))
+}
