@@ -1,0 +1,128 @@
+// These tests run the real main on a simulated machine.
+import server/scenarios { CommandResult, run_command, start_command, write_file }
+
+const diner: [u8] = embed "../examples/diner.menu"
+
+fn with_tool(scene: fn()) {
+  scenarios.run(main, autostart: false, () => {
+    write_file("diner", diner)
+    scene()
+  })
+}
+
+fn refused(stderr: Str) -> CommandResult { CommandResult { exit_code: 1, stderr } }
+
+const big_order = """
+  Order: burger with double, meatless, extra_cheesy
+  Layers: burger > heavy > double > meatless > extra_cheesy
+
+  Assembly
+    1  bottom bun    [burger]
+    2  veggie patty  [burger, meatless]
+    3  cheese        [extra_cheesy]
+    4  veggie patty  [double, meatless]
+    5  cheese        [extra_cheesy]
+    6  tomato        [burger]
+    7  onion         [burger]
+    8  pickles       [burger]
+    9  top bun       [burger]
+
+  Instructions
+    1  Use the meat-free grill         [meatless]
+    2  Toast the bun                   [burger]
+    3  Grill each veggie patty         [burger, meatless]
+    4  Hold it together with a skewer  [heavy]
+
+  Price
+     $6.50  [burger]
+    +$0.25  [heavy]
+    +$2.00  [double]
+    +$1.00  [meatless]
+    +$1.20  [extra_cheesy]
+    $10.95  total
+
+  Ticket
+    BURGER
+    SUB veggie patty, cheese, veggie patty, cheese FOR beef patty  [double, meatless, extra_cheesy]
+    SKIP: Grill each beef patty                                    [meatless]
+    STEP 1: Use the meat-free grill                                [meatless]
+    STEP 3: Grill each veggie patty                                [meatless]
+    STEP 4: Hold it together with a skewer                         [heavy]
+
+  """
+
+test "a double, meatless, extra cheesy burger is the same however it's tapped" with scenarios {
+  with_tool(() => {
+    for taps in [
+      "double meatless extra_cheesy",
+      "double extra_cheesy meatless",
+      "meatless double extra_cheesy",
+      "meatless extra_cheesy double",
+      "extra_cheesy double meatless",
+      "extra_cheesy meatless double meatless",
+    ] {
+      expect run_command("diner burger {taps}") == CommandResult { stdout: big_order }
+    }
+  })
+}
+
+test "with no order, each sample order is printed" with scenarios {
+  with_tool(() => {
+    result = run_command("diner")
+    expect result.exit_code == 0 and result.stderr == ""
+    expect result.stdout.count("Order: ") == 3 and result.stdout.contains(big_order)
+
+    write_file("empty", "\u{feff}# Nothing yet.\r\n")
+    expect run_command("empty")
+      == CommandResult { stderr: "mixins: the menu is sound, but has no sample orders\n" }
+  })
+}
+
+test "a mistake in a menu is reported with its line and column" with scenarios {
+  with_tool(() => {
+    write_file("bad", "dish a \{\n  ingredients = [bnu]\n}")
+    expect run_command("bad") == refused("bad:2:18: no ingredient or group is named `bnu`\n")
+  })
+}
+
+test "an order that's refused doesn't stop the others" with scenarios {
+  with_tool(() => {
+    write_file(
+      "some",
+      `
+        dish air { ingredients = [] price = $0 }
+        mixin coupon { price = next - $1 }
+        mixin picky excludes coupon {}
+        order air with coupon
+        order air with picky, coupon
+        order air
+        `,
+    )
+    expect run_command("some") == CommandResult {
+      exit_code: 1,
+      stdout: "Order: air\nLayers: air\n\nAssembly\n  (none)\n\nInstructions\n  (none)\n\n"
+        + "Price\n  $0.00  total\n\nTicket\n  AIR\n",
+      stderr: "some:2:24: can't make air with coupon: `price` is below zero: -$1.00\n"
+        + "some:5:7: can't make air with picky, coupon: picky can't be combined with coupon\n",
+    }
+
+    expect run_command("diner burger egg")
+      == refused("mixins: can't make burger with egg: no mixin is named `egg`\n")
+  })
+}
+
+test "a menu that can't be read, or a wrong command line, exits with 2" with scenarios {
+  with_tool(() => {
+    expect run_command("x")
+      == CommandResult { exit_code: 2, stderr: "mixins: \"x\": no such file or folder\n" }
+    expect run_command("").exit_code == 2
+  })
+}
+
+test "output that's lost exits with 3" with scenarios {
+  with_tool(() => {
+    process = start_command("diner")
+    process.close_output()
+    expect process.wait_for_exit(1m) == 3
+  })
+}

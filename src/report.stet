@@ -1,0 +1,71 @@
+// What's printed for an order.
+import unicode
+import ./declarations { Order }
+import ./history { History, Traced }
+import ./menu { Menu }
+import ./stacking { Selection, select }
+import ./ticket
+import ./value { show_money, spoken }
+
+pub fn for_order(menu: Menu, order: Order) -> Text { for_selection(menu, select(menu, order)) }
+
+// Tapping the same options in another sequence doesn't change one byte of the report.
+pub proof fn sequence_of_taps_is_ignored(menu: Menu, a: Order, b: Order) {
+  require a.dish.text == b.dish.text
+  require every tap in a.taps {
+    any other in b.taps { other.text == tap.text }
+  }
+
+  require every tap in b.taps {
+    any other in a.taps { other.text == tap.text }
+  }
+
+  claim if for_order(menu, a) returns first {
+    if for_order(menu, b) returns second { first == second }
+  }
+
+  stacking.sequence_of_taps_is_ignored(menu, a, b)
+}
+
+pub fn title(dish: Str, options: [Text]) -> Text {
+  if options.is_empty() { dish } else { "{dish} with {options.join(", ")}" }
+}
+
+fn for_selection(menu: Menu, selection: Selection) -> Text {
+  history = history.record(menu, selection)
+  dish = menu.layers[selection.dish].name
+  assembly = history.trace(:ingredients).map(line => Traced { ..line, text: spoken(line.text) })
+  ticket_rows = ticket.lines(history).map(line => row([line.text, sources(menu, line.layers)]))
+  "Order: {title(dish, menu.names(selection.options))}\n"
+    + "Layers: {menu.names(history.stack).join(" > ")}\n"
+    + section("Assembly", numbered(menu, assembly), [:right])
+    + section("Instructions", numbered(menu, history.trace(:instructions)), [:right])
+    + section("Price", bill_rows(menu, history), [:right])
+    + section("Ticket", [row([unicode.upper(spoken(dish))])] + ticket_rows, [])
+}
+
+fn row(take cells: List<Text>) -> List<Text> { cells }
+
+fn section(heading: Str, rows: [List<Text>], alignments: [unicode.Align]) -> Text {
+  var text = "\n{heading}\n"
+  if rows.is_empty() { text.add("  (none)\n") }
+  for line in unicode.format_table(rows, alignments).lines() { text.add("  {line}\n") }
+  text
+}
+
+fn sources(menu: Menu, layers: [Size]) -> Text { "[{menu.names(layers).join(", ")}]" }
+
+fn numbered(menu: Menu, lines: [Traced]) -> List<List<Text>> {
+  List.filled_by(lines.size, i => row(["{i + 1}", lines[i].text, sources(menu, lines[i].layers)]))
+}
+
+fn bill_rows(menu: Menu, history: History) -> List<List<Text>> {
+  var rows = List<List<Text>>()
+  for charge in history.bill() {
+    sign = if charge.amount > 0 and not rows.is_empty() { "+" } else { "" }
+    rows.push(["{sign}{show_money(charge.amount)}", sources(menu, charge.layers)])
+  }
+
+  rows.push([show_money(history.served().price), "total"])
+  rows
+}
