@@ -10,7 +10,11 @@ import ./report
 
 // Prints the assembly list, price and kitchen ticket of each sample order in a menu, or of the one
 // order that's given: a dish, and then its options in any sequence.
-data Options { menu: cli.File, order: List<Text> }
+data Options {
+  menu: cli.File,
+  order: List<Text>,
+  calls: Bool,  // also print each method that ran, and its answer
+}
 
 Options is cli.Cli { menu as "MENU", order as "NAME" }
 
@@ -35,21 +39,21 @@ fn run(file: MenuFile, options: Options) -> u8 {
   loaded = menu.load(file.source) catch mistake { return file.complain(mistake) }
   if not options.order.is_empty() {
     names = options.order.map(text => Name { text, at: none })
-    return serve(file, loaded, [Order { dish: names[0], taps: copy names[1..] }])
+    return serve(file, loaded, [Order { dish: names[0], taps: copy names[1..] }], options.calls)
   }
 
   if loaded.samples.is_empty() {
     Log.line("mixins: the menu is sound, but has no sample orders")
   }
 
-  serve(file, loaded, loaded.samples)
+  serve(file, loaded, loaded.samples, options.calls)
 }
 
 // An order that's refused doesn't stop the rest.
-fn serve(file: MenuFile, loaded: Menu, orders: [Order]) -> u8 {
+fn serve(file: MenuFile, loaded: Menu, orders: [Order], shows_calls: Bool) -> u8 {
   var exit_code: u8 = 0, separator = ""
   for order in orders {
-    text = report.for_order(loaded, order) catch mistake {
+    text = report.for_order(loaded, order, shows_calls) catch mistake {
       title = report.title(order.dish.text, order.taps.map(tap => tap.text))
       at = mistake.at else order.dish.at
       exit_code = file.complain(Mistake { at, message: "can't make {title}: {mistake.message}" })

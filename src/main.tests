@@ -66,6 +66,30 @@ test "a double, meatless, extra cheesy burger is the same however it's tapped" w
   })
 }
 
+test "--calls shows that a layer inherited by two routes runs once" with scenarios {
+  with_tool(() => {
+    write_file(
+      "diamond",
+      `
+        dish toast { ingredients = []  price = self.base  base = $3 }
+        mixin boxed { price = next + $0.25 }
+        mixin left extends boxed { price = next + $1 }
+        mixin right extends boxed { price = next * 2 }
+        `,
+    )
+    expect run_command("--calls diamond toast right left").stdout.ends_with("""
+      Calls
+        toast.ingredients   = []
+        right.price         = $8.50
+          left.price        = $4.25
+            boxed.price     = $3.25
+              toast.price   = $3.00
+                toast.base  = $3.00
+
+      """)
+  })
+}
+
 test "with no order, each sample order is printed" with scenarios {
   with_tool(() => {
     result = run_command("diner")

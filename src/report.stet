@@ -7,10 +7,12 @@ import ./stacking { Selection, select }
 import ./ticket
 import ./value { show_money, spoken }
 
-pub fn for_order(menu: Menu, order: Order) -> Text { for_selection(menu, select(menu, order)) }
+pub fn for_order(menu: Menu, order: Order, shows_calls: Bool) -> Text {
+  for_selection(menu, select(menu, order), shows_calls)
+}
 
 // Tapping the same options in another sequence doesn't change one byte of the report.
-pub proof fn sequence_of_taps_is_ignored(menu: Menu, a: Order, b: Order) {
+pub proof fn sequence_of_taps_is_ignored(menu: Menu, a: Order, b: Order, shows_calls: Bool) {
   require a.dish.text == b.dish.text
   require every tap in a.taps {
     any other in b.taps { other.text == tap.text }
@@ -20,8 +22,8 @@ pub proof fn sequence_of_taps_is_ignored(menu: Menu, a: Order, b: Order) {
     any other in a.taps { other.text == tap.text }
   }
 
-  claim if for_order(menu, a) returns first {
-    if for_order(menu, b) returns second { first == second }
+  claim if for_order(menu, a, shows_calls) returns first {
+    if for_order(menu, b, shows_calls) returns second { first == second }
   }
 
   stacking.sequence_of_taps_is_ignored(menu, a, b)
@@ -31,17 +33,19 @@ pub fn title(dish: Str, options: [Text]) -> Text {
   if options.is_empty() { dish } else { "{dish} with {options.join(", ")}" }
 }
 
-fn for_selection(menu: Menu, selection: Selection) -> Text {
+fn for_selection(menu: Menu, selection: Selection, shows_calls: Bool) -> Text {
   history = history.record(menu, selection)
   dish = menu.layers[selection.dish].name
   assembly = history.trace(:ingredients).map(line => Traced { ..line, text: spoken(line.text) })
   ticket_rows = ticket.lines(history).map(line => row([line.text, sources(menu, line.layers)]))
+  calls = if shows_calls { section("Calls", call_rows(menu, history), []) } else { "" }
   "Order: {title(dish, menu.names(selection.options))}\n"
     + "Layers: {menu.names(history.stack).join(" > ")}\n"
     + section("Assembly", numbered(menu, assembly), [:right])
     + section("Instructions", numbered(menu, history.trace(:instructions)), [:right])
     + section("Price", bill_rows(menu, history), [:right])
     + section("Ticket", [row([unicode.upper(spoken(dish))])] + ticket_rows, [])
+    + calls
 }
 
 fn row(take cells: List<Text>) -> List<Text> { cells }
@@ -68,4 +72,15 @@ fn bill_rows(menu: Menu, history: History) -> List<List<Text>> {
 
   rows.push([show_money(history.served().price), "total"])
   rows
+}
+
+// Each call is indented beneath the one that made it.
+fn call_rows(menu: Menu, history: History) -> List<List<Text>> {
+  history.served().calls.map(call => {
+    answer = call.value else panic("every call returned, since the dish was made")
+    row([
+      "{"  ".repeat(call.depth)}{menu.layers[call.layer].name}.{call.method}",
+      "= {answer.source()}",
+    ])
+  })
 }
