@@ -8,7 +8,8 @@ pub data Changes { first: List<Text>, edits: List<Edit> }
 // `nth` picks one of several such ingredients, counting from 1. If it's none, each one changes.
 pub data Edit { ingredient: Text, nth: Int?, becomes: List<Text> }
 
-pub fn between(standard: [Text], wanted: [Text]) -> Changes {
+// `dropped` is passed on to `align`, and only affects which of the right answers is chosen.
+pub fn between(standard: [Text], wanted: [Text], dropped: Set<Text> = Set()) -> Changes {
   claim applied(result, standard) == wanted
 
   // No two edits give orders about the same item.
@@ -23,7 +24,7 @@ pub fn between(standard: [Text], wanted: [Text]) -> Changes {
   // No edit is idle.
   claim every change in result.edits { change.becomes != [change.ingredient] }
 
-  alignment = align(standard, wanted)
+  alignment = align(standard, wanted, dropped)
   edits = edits_for(standard, alignment.became)
   proof flat_map_same(
     range_list(0, standard.size),

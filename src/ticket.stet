@@ -8,8 +8,9 @@ pub fn lines(history: History) -> List<Traced> { ingredient_lines(history) + ste
 
 fn ingredient_lines(history: History) -> List<Traced> {
   standard = history.standard().ingredients
-  needed = changes.between(standard, history.served().ingredients)
   effects = effects_of_options(history, :ingredients)
+  dropped = Set.of(effects.flat_map(effect => effect.dropped))
+  needed = changes.between(standard, history.served().ingredients, dropped)
   var lines = needed.edits.map(change => Traced {
     text: change.wording(standard),
     layers: blame(effects, affected(change.ingredient, change.becomes)),
@@ -46,18 +47,23 @@ fn step_lines(history: History) -> List<Traced> {
   })
 }
 
-// The items that some layers added, removed or moved when they were put on.
-data Effect { layers: List<Size>, items: Set<Text> }
+// The items that some layers added, removed or moved when they were put on. `dropped` has those
+// that they removed with nothing in their place.
+data Effect { layers: List<Size>, items: Set<Text>, dropped: List<Text> }
 
 fn effects_of_options(history: History, listing: Listing) -> List<Effect> {
   var effects = List<Effect>()
   for at in history.standard_stage + 1..history.stages.size {
     before = listing.of(history.stages[at - 1].plate)
     alignment = align(before, listing.of(history.stages[at].plate))
-    var items = Set.of(alignment.first)
-    for position, piece in alignment.became { items.extend(affected(before[position], piece)) }
+    var items = Set.of(alignment.first), dropped = List<Text>()
+    for position, piece in alignment.became {
+      items.extend(affected(before[position], piece))
+      if piece.is_empty() { dropped.push(before[position]) }
+    }
+
     if not items.is_empty() {
-      effects.push(Effect { layers: history.stages[at].layers, items })
+      effects.push(Effect { layers: history.stages[at].layers, items, dropped })
     }
   }
 

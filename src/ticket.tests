@@ -13,6 +13,8 @@ const source = `
   mixin double { ingredients = next.add_after(self.patty, self.patty) }
   mixin meatless { patty = tofu }
   mixin plain { toppings = [] }
+  mixin no_patty { patty = [] }
+  mixin cheese_for_onion { toppings = cheese }
   mixin onions { toppings = onion }
   mixin to_go { ingredients = [paper, next]  price = next + $0.10 }
   mixin untoasted { instructions = next.without("Toast") }
@@ -37,6 +39,11 @@ test "each line names the options that caused it, and no others" {
     == ["ADD paper FIRST [to_go]", "SUB tofu FOR beef [meatless]"]
   expect ticket("burger plain untoasted") == ["NO onion [plain]", "SKIP: Toast [untoasted]"]
   expect ticket("burger meatless double") == ["SUB 2x tofu FOR beef [double meatless]"]
+}
+
+test "a removal next to a swap is told as the options made it" {
+  expect ticket("burger no_patty cheese_for_onion")
+    == ["NO beef [no_patty]", "SUB cheese FOR onion [cheese_for_onion]"]
 }
 
 test "steps that are new or have moved are on the ticket" {
