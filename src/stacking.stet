@@ -7,6 +7,9 @@ import ./reader { Name }
 pub data Selection { dish: Size, options: List<Size> }
 
 pub fn select(menu: Menu, order: Order) -> Selection {
+  claim succeeds
+    == (offers(menu, :dish, order.dish.text)
+      and every tap in order.taps { offers(menu, :mixin, tap.text) })
   claim if succeeds { is_first_dish_named(menu, result.dish, order.dish.text) }
   claim if succeeds {
     rises(result.options) and every option in result.options { option < menu.layers.size }
@@ -34,9 +37,7 @@ pub proof fn sequence_of_taps_is_ignored(menu: Menu, a: Order, b: Order) {
     any other in a.taps { other.text == tap.text }
   }
 
-  claim if select(menu, a) returns first {
-    if select(menu, b) returns second { identical(first, second) }
-  }
+  claim if select(menu, a) returns first { identical(select(menu, b), first) }
 
   if select(menu, a) returns first {
     if select(menu, b) returns second {
@@ -49,6 +50,10 @@ pub proof fn sequence_of_taps_is_ignored(menu: Menu, a: Order, b: Order) {
       same_members_sorted(first.options, second.options, (x, y) => x < y)
     }
   }
+}
+
+spec fn offers(menu: Menu, kind: Kind, name: Str) -> Bool {
+  any layer in menu.layers { layer.kind == kind and layer.name == name }
 }
 
 spec fn is_first_dish_named(menu: Menu, dish: Size, name: Str) -> Bool {
