@@ -15,3 +15,22 @@
    others. A menu whose rules contradict each other is refused.
 5. I get every layer that I picked or that those inherit, and no other.
 6. The lines of my bill add up to my price, and no price is below zero.
+
+## Other rules
+- Any mixin can be tapped, and tapping one twice is the same as tapping it once.
+- The sequence of the names after `extends` or `with` means nothing.
+- `after` and `before` hold through layers that an order doesn't have: if a is after b and b is
+  after c, then a is after c.
+- Money is in dollars and cents. Dividing it rounds to the nearest cent, with halves away from zero.
+  Dividing a number rounds toward zero.
+- `add_before` and `add_after` refuse the order if they find nothing to go beside, so that nobody
+  pays for a topping that never arrives. `without` and `replace` just do nothing.
+- A menu is refused if it has an unknown name, or a method that nothing calls, which is usually a
+  misspelled `price`.
+- An order is refused if its standard dish can't be made, since its ticket would have no base.
+- If a dish can't be made until a later layer is on, the trace credits those layers together.
+- A bill lists the standard dish's layers and then the options', and leaves out any that didn't
+  change the price.
+- A sample order that's refused doesn't stop the others.
+- So that the stack can't overflow, an expression nests at most 500 deep, and an evaluation 1,000
+  deep, which is about 500 layers that each call `next`.

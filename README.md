@@ -1,4 +1,125 @@
 # mixins
 
 An interpreter for a small object language in which dishes and customer changes are stacked as
-mixins. SPEC.md has the brief, and NOTES.md the rules.
+mixins. It finds one consistent order for a menu's layers, and prints each order's assembly list,
+instructions, price and kitchen ticket, with the layers behind every line.
+
+    stet build -o tmp/mixins
+    tmp/mixins examples/diner.menu                              # every sample order in the menu
+    tmp/mixins examples/diner.menu burger meatless double       # one order: a dish, then its options
+    tmp/mixins examples/diner.menu burger bacon double --calls  # and each method that ran
+
+It exits with 1 for a mistake in the menu or an order, 2 for a wrong command line or a file that
+can't be read, and 3 if output was lost.
+
+## A menu
+
+```
+ingredient bun, beef, tofu, cheese
+
+dish burger {
+  patty = beef
+  ingredients = [bun, self.patty, bun]
+  instructions = ["Grill to order"]
+  price = $6
+}
+
+mixin meatless { patty = tofu }
+
+mixin cheesy after double {  # so that both patties get a slice
+  ingredients = next.add_after(self.patty, cheese)
+  price = next + $0.50 * self.ingredients.count(cheese)
+}
+
+mixin double {
+  ingredients = next.add_after(self.patty, self.patty)
+  price = next + $2
+}
+
+order burger with cheesy, meatless, double
+```
+```
+Order: burger with meatless, double, cheesy
+Layers: burger > meatless > double > cheesy
+
+Assembly
+  1  bun     [burger]
+  2  tofu    [burger, meatless]
+  3  cheese  [cheesy]
+  4  tofu    [double]
+  5  cheese  [cheesy]
+  6  bun     [burger]
+
+Instructions
+  1  Grill to order  [burger]
+
+Price
+   $6.00  [burger]
+  +$2.00  [double]
+  +$1.00  [cheesy]
+   $9.00  total
+
+Ticket
+  BURGER
+  SUB tofu, cheese, tofu, cheese FOR beef  [meatless, double, cheesy]
+```
+`Layers` runs from the first to apply, at the bottom, to the last. To trace a line, the dish is
+cooked again as each layer is put on, and what's different is credited to that layer.
+
+## The language
+A file has `ingredient a, b`, `group name = a, b`, `dish`, `mixin` and `order dish with a, b`, in
+any sequence. Names are lower-case words joined by underscores, and `#` starts a comment.
+
+| After a layer's name | Means |
+|-|-|
+| `extends a, b` | It brings in those layers, and applies after them. Dishes extend dishes, and mixins mixins. |
+| `after a, b` or `before a, b` | It applies after or before those, without bringing them in. |
+| `with a, b` | This dish comes with those mixins as standard. |
+| `for a, b` | This mixin only goes on those dishes, or ones that extend them. |
+| `excludes a, b` | This mixin can't be in one order with those. |
+
+Dishes apply before mixins. Whenever the rules leave a choice of what applies next, it's the layer
+that's written first in the file.
+
+A layer's body is methods, written `name = expression`. The kiosk calls `ingredients`, `price` and
+`instructions`, which is empty unless a layer defines it. Any other method is yours to call.
+
+| Expression | Gives |
+|-|-|
+| `next` | this method's answer from the layers beneath |
+| `self.name` | a method's answer from the topmost layer that has it |
+| `2`, `$1.50`, `"text"`, `true`, `cheese`, `patties` | a number, money, text, a truth, an ingredient, a group's list |
+| `[a, b]` | a list. Lists inside it are spliced in, and any one value can stand for a list |
+| `+ - * /`, `== != < <= > >=`, `and or not` | the usual. `+` also joins text to any value but a list |
+| `if c { a } else { b }` | one or the other |
+| `for x in list { e }` | the list of every `e` |
+| `list.has(xs)`, `list.count(xs)` | whether any of its items are among `xs`, or how many |
+| `list.without(xs)`, `list.replace(xs, ys)` | the list with each such item removed, or replaced |
+| `list.add_before(xs, ys)`, `list.add_after(xs, ys)` | the list with `ys` beside each such item |
+
+## The ticket
+It has the dish's name, and only what differs from the standard dish: `NO onion`,
+`SUB tofu FOR beef`, `ADD 2x cheese AFTER beef` and `ADD paper FIRST`. What follows NO, FOR or AFTER
+is always an item of the *standard* dish. If that has several, the line says `EACH beef` or
+`beef #2`, though a plain `NO beef` means all of them. `SKIP:` is a standard instruction to leave
+out, and `STEP 3:` one that's new or has moved.
+
+## How sure it is
+Proved, for every menu and order:
+- Two orders that tap the same options print the same report, whatever the sequence. That a clash
+  of options is refused in either sequence is only tested.
+- An order's stack has each layer once, in the menu's one order. It has the dish, the options and
+  all that they inherit or that the dish comes with, and nothing else.
+- The order that's found for a menu puts each layer after all that have to be beneath it. Turning
+  `extends`, `after` and `before` into those rules is only tested, as is that a menu is refused only
+  for a real contradiction.
+- The ticket's changes, applied to the standard ingredients, give exactly the wanted ones, and no
+  two of them disagree about an item. Their wording, and that they're worked out from the right two
+  lists, are only tested, by a stand-in cook who reads the printed ticket.
+- The charges on a bill add up to the price. Printing them is only tested.
+
+Checked on every run: no price is below zero, and no arithmetic overflows.
+
+Only tested: the parser, what expressions compute, that each method of a layer runs at most once in
+a cooking, and which layers a line is credited to. Whole reports are compared with a slow model on
+generated menus.
