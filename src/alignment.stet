@@ -15,9 +15,7 @@ pub fn align(before: [Text], after: [Text], dropped: Set<Text> = Set()) -> Align
   first = copy after[..start]
   var became = List<List<Text>>()
   for i in 0..before.size {
-    invariant became.size == i and start <= after.size
     invariant first + became.flat_map(piece => piece) == after[..start]
-    invariant if i == before.size { start == after.size }
 
     end: Size = if i + 1 < before.size { cuts[i + 1] } else { after.size }
     became.push(copy after[start..end])

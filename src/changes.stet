@@ -71,18 +71,6 @@ fn edits_for(standard: [Text], became: [List<Text>]) -> List<Edit> {
 
   var edits = List<Edit>()
   for at in 0..standard.size {
-    invariant every i in 0..standard.size {
-      every change in edits {
-        if names(change, standard, i) { change.becomes == became[i] }
-      }
-    }
-
-    invariant every i in 0..at {
-      became[i] == [standard[i]] or any change in edits { names(change, standard, i) }
-    }
-
-    invariant every change in edits { change.becomes != [change.ingredient] }
-
     if became[at] != [standard[at]] { edits.push_unique(edit_at(standard, became, at)) }
   }
 
@@ -100,23 +88,15 @@ fn edit_at(standard: [Text], became: [List<Text>], at: Size) -> Edit {
   ingredient = standard[at]
   all_alike = every i in 0..standard.size { standard[i] != ingredient or became[i] == became[at] }
   nth: Int? = if all_alike { none } else { standard[..at].count(other => other == ingredient) + 1 }
+
+  // No other item of this kind has the same number.
   prove every i in 0..standard.size {
     if i != at and standard[i] == ingredient {
       standard[..i].count_of(ingredient) != standard[..at].count_of(ingredient)
     }
-  } by {
-    count_rises(standard, min(i, at), max(i, at))
   }
 
   Edit { ingredient, nth, becomes: became[at] }
-}
-
-proof fn count_rises(items: [Text], low: Int, high: Int) {
-  require 0 <= low < high <= items.size
-
-  claim items[..low].count_of(items[low]) < items[..high].count_of(items[low])
-
-  if low + 1 < high { count_rises(items, low, high - 1) }
 }
 
 // Names are in lower case, so the words in capitals can't be taken for part of one.

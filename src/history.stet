@@ -95,9 +95,8 @@ pub fn History.bill(self) -> List<Charge> {
   claim result.sum(charge => charge.amount) == @served().price
 
   var charges = List<Charge>(), total: Money = 0
-  for at, stage in @stages {
+  for stage in @stages {
     invariant charges.sum(charge => charge.amount) == total
-    invariant if at > 0 { total == @stages[at - 1].plate.price }
 
     if stage.plate.price != total {
       charges.push(Charge { amount: stage.plate.price - total, layers: stage.layers })

@@ -27,13 +27,7 @@ pub fn linearize(beneath: [List<Size>]) -> List<Size> {
 
   var order = List<Size>(), is_placed = List.filled(beneath.size, false)
   while order.size < beneath.size {
-    invariant is_placed.size == beneath.size and order.size <= beneath.size
-    invariant every layer in order { layer < beneath.size }
     invariant every layer in 0..beneath.size { is_placed[layer] == order.has(layer) }
-    invariant every i in 0..order.size { not order[..i].has(order[i]) }
-    invariant every i in 0..order.size {
-      every lower in beneath[order[i]] { order[..i].has(lower) }
-    }
 
     layer = first_ready(beneath, is_placed) else fail find_circle(beneath, is_placed)
     order.push(layer)

@@ -41,10 +41,6 @@ pub proof fn sequence_of_taps_is_ignored(menu: Menu, a: Order, b: Order) {
 
   if select(menu, a) returns first {
     if select(menu, b) returns second {
-      prove every layer in 0..menu.layers.size {
-        first.options.has(layer) == second.options.has(layer)
-      }
-
       prove every option in first.options { second.options.has(option) }
       prove every option in second.options { first.options.has(option) }
       same_members_sorted(first.options, second.options, (x, y) => x < y)
