@@ -111,8 +111,8 @@ Proved, for every menu and order:
 - An order's stack has each layer once, in the menu's one order. It has the dish, the options and
   all that they inherit or that the dish comes with, and nothing else.
 - The order that's found for a menu puts each layer after all that have to be beneath it. Turning
-  `extends`, `after` and `before` into those rules is only tested, as is that a menu is refused only
-  for a real contradiction.
+  `extends`, `after` and `before` into those rules is only tested, as are how ties are settled and
+  that a menu is refused only for a real contradiction.
 - The ticket's changes, applied to the standard ingredients, give exactly the wanted ones, and no
   two of them disagree about an item. Their wording, and that they're worked out from the right two
   lists, are only tested, by a stand-in cook who reads the printed ticket.
