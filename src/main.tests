@@ -66,6 +66,65 @@ test "a double, meatless, extra cheesy burger is the same however it's tapped" w
   })
 }
 
+const wrapped_order = """
+  Order: burger with double, meatless, lettuce_wrap
+  Layers: burger > heavy > double > meatless > lettuce_wrap
+
+  Assembly
+    1  lettuce leaf  [burger, lettuce_wrap]
+    2  veggie patty  [burger, meatless]
+    3  veggie patty  [double, meatless]
+    4  tomato        [burger]
+    5  onion         [burger]
+    6  pickles       [burger]
+    7  lettuce leaf  [burger, lettuce_wrap]
+
+  Instructions
+    1  Use the meat-free grill         [meatless]
+    2  Grill each veggie patty         [burger, meatless]
+    3  Hold it together with a skewer  [heavy]
+
+  Price
+     $6.50  [burger]
+    +$0.25  [heavy]
+    +$2.00  [double]
+    +$1.00  [meatless]
+     $9.75  total
+
+  Ticket
+    BURGER
+    SUB lettuce leaf FOR bottom bun         [lettuce_wrap]
+    SUB 2x veggie patty FOR beef patty      [double, meatless]
+    SUB lettuce leaf FOR top bun            [lettuce_wrap]
+    SKIP: Toast the bun                     [lettuce_wrap]
+    SKIP: Grill each beef patty             [meatless]
+    STEP 1: Use the meat-free grill         [meatless]
+    STEP 2: Grill each veggie patty         [meatless]
+    STEP 3: Hold it together with a skewer  [heavy]
+
+  """
+
+test "the buns and the patty each have their own line on the ticket" with scenarios {
+  with_tool(() => {
+    expect run_command("diner burger double meatless lettuce_wrap")
+      == CommandResult { stdout: wrapped_order }
+    report = run_command("diner burger lettuce_wrap no_onion extra_cheesy meatless").stdout
+    expect report.ends_with("""
+      Ticket
+        BURGER
+        SUB lettuce leaf FOR bottom bun          [lettuce_wrap]
+        SUB veggie patty, cheese FOR beef patty  [meatless, extra_cheesy]
+        NO onion                                 [no_onion]
+        SUB lettuce leaf FOR top bun             [lettuce_wrap]
+        SKIP: Toast the bun                      [lettuce_wrap]
+        SKIP: Grill each beef patty              [meatless]
+        STEP 1: Use the meat-free grill          [meatless]
+        STEP 2: Grill each veggie patty          [meatless]
+
+      """)
+  })
+}
+
 test "--calls shows that a layer inherited by two routes runs once" with scenarios {
   with_tool(() => {
     write_file(

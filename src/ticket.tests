@@ -25,13 +25,25 @@ const source = `
   mixin flop { ingredients = [onion, beef, bun] }
   `
 
-fn ticket(order: Str) -> List<Text> {
-  menu = load(source)
+const cafe = `
+  ingredient bun, lettuce, beef, tofu, cheese, onion, tomato
+  dish burger { ingredients = [bun, beef, onion, tomato, bun]  price = $6 }
+  mixin double { ingredients = next.add_after(beef, beef)  price = next + $2 }
+  mixin cheesy { ingredients = next.add_after(beef, cheese)  price = next + $1 }
+  mixin meatless { ingredients = next.replace(beef, tofu) }
+  mixin no_onion { ingredients = next.without(onion) }
+  mixin wrap { ingredients = next.replace(bun, lettuce) }
+  mixin onion_back { ingredients = next.add_before(tomato, onion) }
+  `
+
+fn ticket(order: Str, menu_source: Str = source) -> List<Text> {
+  menu = load(menu_source)
   lines(history_of(menu, order)).map(line => "{line.text} [{menu.names(line.layers).join(" ")}]")
 }
 
 test "the standard dish has nothing on its ticket, however it was reached" {
   expect ticket(each("burger", "burger plain onions")).is_empty()
+  expect ticket("burger onion_back no_onion", cafe).is_empty()
 }
 
 test "each line names the options that caused it, and no others" {
@@ -44,6 +56,21 @@ test "each line names the options that caused it, and no others" {
 test "a removal next to a swap is told as the options made it" {
   expect ticket("burger no_patty cheese_for_onion")
     == ["NO beef [no_patty]", "SUB cheese FOR onion [cheese_for_onion]"]
+}
+
+test "an addition next to a removal isn't told as a swap" {
+  expect ticket("burger no_onion cheesy", cafe)
+    == ["ADD cheese AFTER beef [cheesy]", "NO onion [no_onion]"]
+}
+
+test "neighbors that different options changed keep their own lines" {
+  expect ticket("burger wrap meatless double", cafe)
+    == ["SUB lettuce FOR EACH bun [wrap]", "SUB 2x tofu FOR beef [double meatless]"]
+  expect ticket("burger no_onion meatless wrap cheesy", cafe) == [
+    "SUB lettuce FOR EACH bun [wrap]",
+    "SUB tofu, cheese FOR beef [cheesy meatless]",
+    "NO onion [no_onion]",
+  ]
 }
 
 test "steps that are new or have moved are on the ticket" {
