@@ -1,8 +1,8 @@
 fn words(text: Str) -> List<Text> { text.words().map(word => Text(word)) }
 
 // Writes the first items, and then what each old item became, with bars between.
-fn aligned(before: Str, after: Str, dropped: Str = "") -> Text {
-  alignment = align(words(before), words(after), Set.of(words(dropped)))
+fn aligned(before: Str, after: Str) -> Text {
+  alignment = align(words(before), words(after))
   alignment.first.join(" ") + alignment.became.map(piece => "|" + piece.join(" ")).join("")
 }
 
@@ -17,25 +17,11 @@ test "replaced items are paired up if they can be" {
   expect aligned("a b", "") == "||"
 }
 
-test "an item that was dropped is replaced only if no other can be" {
-  expect aligned("a b c", "a x", dropped: "b") == "|a||x"
-  expect aligned("a b c", "x y", dropped: "b") == "|x||y"
-  expect aligned("a b c", "a x", dropped: "b c") == "|a|x|"
-}
-
 type Item = a | b | c
 
-test "any two lists align, and a list with itself has no changes" (
-  before: [Item],
-  after: [Item],
-  dropped: [Item],
-) {
+test "any two lists align, and a list with itself has no changes" (before: [Item], after: [Item]) {
   old_names = before.map(item => Text(item.name))
-  _ = align(
-    old_names,
-    after.map(item => Text(item.name)),
-    Set.of(dropped.map(item => Text(item.name))),
-  )
+  _ = align(old_names, after.map(item => Text(item.name)))
   alignment = align(old_names, old_names)
   expect alignment.first.is_empty()
   for i, name in old_names { expect alignment.became[i] == [name] }

@@ -1,5 +1,5 @@
 // The changes that turn the standard dish's ingredients into an order's.
-import ./alignment { align }
+import ./alignment { cut }
 import ./value { spoken }
 
 // Every change names an item of the standard dish, so a cook can make them in any order.
@@ -8,8 +8,10 @@ pub data Changes { first: List<Text>, edits: List<Edit> }
 // `nth` picks one of several such ingredients, counting from 1. If it's none, each one changes.
 pub data Edit { ingredient: Text, nth: Int?, becomes: List<Text> }
 
-// `dropped` is passed on to `align`, and only affects which of the right answers is chosen.
-pub fn between(standard: [Text], wanted: [Text], dropped: Set<Text> = Set()) -> Changes {
+// `cuts` says where each standard item's share of `wanted` begins. Any cuts make the right dish.
+pub fn between(standard: [Text], wanted: [Text], cuts: [Size]) -> Changes {
+  require cuts.size == standard.size
+
   claim applied(result, standard) == wanted
 
   // No two edits give orders about the same item.
@@ -24,7 +26,11 @@ pub fn between(standard: [Text], wanted: [Text], dropped: Set<Text> = Set()) -> 
   // No edit is idle.
   claim every change in result.edits { change.becomes != [change.ingredient] }
 
-  alignment = align(standard, wanted, dropped)
+  // The standard ingredients need no changes, however they were reached.
+  claim if wanted == standard { result.first.is_empty() and result.edits.is_empty() }
+
+  if wanted == standard { return Changes { first: [], edits: [] } }
+  alignment = cut(wanted, cuts)
   edits = edits_for(standard, alignment.became)
   proof flat_map_same(
     range_list(0, standard.size),
@@ -97,6 +103,16 @@ fn edit_at(standard: [Text], became: [List<Text>], at: Size) -> Edit {
   }
 
   Edit { ingredient, nth, becomes: became[at] }
+}
+
+// Returns the positions of the standard items that this is about.
+pub fn Edit.targets(self, standard: [Text]) -> List<Size> {
+  var positions = List<Size>()
+  for at, ingredient in standard {
+    if ingredient == @ingredient { positions.push(at) }
+  }
+
+  if @nth is some(nth) { [positions[nth - 1]] } else { positions }
 }
 
 // Names are in lower case, so the words in capitals can't be taken for part of one.

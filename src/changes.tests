@@ -1,7 +1,8 @@
+import ./alignment { choose_cuts }
 import ./cook { follow_ticket }
 
 fn lines_between(standard: [Text], wanted: [Text]) -> List<Text> {
-  changes = between(standard, wanted)
+  changes = between(standard, wanted, choose_cuts(standard, wanted))
   var lines = changes.edits.map(change => change.wording(standard))
   if changes.wording_of_first() is some(line) { lines.insert(0, line) }
   lines

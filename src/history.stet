@@ -68,26 +68,66 @@ pub fn History.trace(self, listing: Listing) -> List<Traced> {
   var lines = List<Traced>()
   for stage in @stages {
     alignment = align(lines.map(line => line.text), listing.of(stage.plate))
-    var traced = alignment.first.map(text => Traced { text, layers: stage.layers })
-    for old_position, piece in alignment.became {
-      earlier = lines[old_position]
-      for position, text in piece {
-        layers = if position > 0 {
-          copy stage.layers
-        } else if text == earlier.text {
-          copy earlier.layers
-        } else {
-          (copy earlier.layers) + (copy stage.layers)
-        }
-
-        traced.push(Traced { text, layers })
-      }
-    }
-
-    lines = traced
+    lines = stage.added(alignment.first) + stage.rewritten(lines, alignment.became)
   }
 
   lines
+}
+
+fn Stage.added(self, texts: [Text]) -> List<Traced> {
+  texts.map(text => Traced { text, layers: @layers })
+}
+
+// A piece begins with the earlier line, kept or swapped, and the rest of it is added.
+fn Stage.rewritten(self, lines: [Traced], became: [List<Text>]) -> List<Traced> {
+  var traced = List<Traced>()
+  for old_position, piece in became {
+    earlier = lines[old_position]
+    for position, text in piece {
+      layers = if position > 0 {
+        copy @layers
+      } else if text == earlier.text {
+        copy earlier.layers
+      } else {
+        (copy earlier.layers) + (copy @layers)
+      }
+
+      traced.push(Traced { text, layers })
+    }
+  }
+
+  traced
+}
+
+// What the options made of one standard ingredient. `items` are served in its place, each with the
+// options that added or swapped it. It's the first of them, unless `removed_by` says who took it.
+pub data Fate { items: List<Traced>, removed_by: List<Size> = [] }
+
+pub fn Fate.layers(self) -> List<Size> { @removed_by + @items.flat_map(item => item.layers) }
+
+// Returns what the options put before all of the standard ingredients, and the fate of each.
+// It goes a stage at a time, since comparing just the standard and the served dish would mix up
+// what different options did to neighbors.
+pub fn History.fates(self) -> (List<Traced>, List<Fate>) {
+  var first = List<Traced>()
+  var fates = @standard().ingredients.map(text => Fate { items: [Traced { text, layers: [] }] })
+  for at in @standard_stage + 1..@stages.size {
+    stage = @stages[at]
+    alignment = align(@stages[at - 1].plate.ingredients, stage.plate.ingredients)
+    var position = first.size
+    first = stage.added(alignment.first) + stage.rewritten(first, alignment.became[..position])
+    for edit fate in fates {
+      became = alignment.became[position..position + fate.items.size]
+      position += became.size
+      if fate.removed_by.is_empty() and became[0].is_empty() {
+        fate.removed_by = fate.items[0].layers + stage.layers
+      }
+
+      fate.items = stage.rewritten(fate.items, became)
+    }
+  }
+
+  (first, fates)
 }
 
 // Returns what each layer did to the price, leaving out those that did nothing.

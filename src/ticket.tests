@@ -21,6 +21,8 @@ const source = `
   mixin well_done { instructions = next.add_after("Grill", "Grill again") }
   mixin toast_last { instructions = [next.without("Toast"), "Toast"] }
   dish pile { ingredients = [bun, beef, onion]  price = $1 }
+  mixin even { ingredients = [bun, tofu, cheese] }
+  mixin uneven { ingredients = [bun, tofu, cheese, paper] }
   mixin flip { ingredients = [beef, bun, onion] }
   mixin flop { ingredients = [onion, beef, bun] }
   `
@@ -33,6 +35,8 @@ const cafe = `
   mixin meatless { ingredients = next.replace(beef, tofu) }
   mixin no_onion { ingredients = next.without(onion) }
   mixin wrap { ingredients = next.replace(bun, lettuce) }
+  mixin no_beef { ingredients = next.without(beef) }
+  mixin no_cheese { ingredients = next.without(cheese) }
   mixin onion_back { ingredients = next.add_before(tomato, onion) }
   `
 
@@ -71,6 +75,20 @@ test "neighbors that different options changed keep their own lines" {
     "SUB tofu, cheese FOR beef [cheesy meatless]",
     "NO onion [no_onion]",
   ]
+}
+
+test "an option isn't named for an addition that another took away" {
+  expect ticket("burger double no_beef", cafe) == ["NO beef [no_beef]"]
+  expect ticket("burger cheesy meatless no_cheese", cafe) == ["SUB tofu FOR beef [meatless]"]
+}
+
+test "what was added after an item stays on its line when it's left out" {
+  expect ticket("burger cheesy no_beef", cafe) == ["SUB cheese FOR beef [cheesy no_beef]"]
+}
+
+test "neighbors that one option rewrites are paired up, or else all go to the first" {
+  expect ticket("pile even") == ["SUB tofu FOR beef [even]", "SUB cheese FOR onion [even]"]
+  expect ticket("pile uneven") == ["SUB tofu, cheese, paper FOR beef [uneven]", "NO onion [uneven]"]
 }
 
 test "steps that are new or have moved are on the ticket" {
