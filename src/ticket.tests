@@ -30,7 +30,9 @@ const source = `
 const cafe = `
   ingredient bun, lettuce, beef, tofu, cheese, onion, tomato
   dish burger { ingredients = [bun, beef, onion, tomato, bun]  price = $6 }
+  dish garden { ingredients = [bun, lettuce, beef, bun]  price = $6 }
   mixin double { ingredients = next.add_after(beef, beef)  price = next + $2 }
+  mixin cheese_for_onion { ingredients = next.replace(onion, cheese) }
   mixin cheesy { ingredients = next.add_after(beef, cheese)  price = next + $1 }
   mixin meatless { ingredients = next.replace(beef, tofu) }
   mixin no_onion { ingredients = next.without(onion) }
@@ -75,6 +77,12 @@ test "neighbors that different options changed keep their own lines" {
     "SUB tofu, cheese FOR beef [cheesy meatless]",
     "NO onion [no_onion]",
   ]
+}
+
+test "a new item isn't mistaken for a neighbor of the same kind" {
+  expect ticket("burger cheesy cheese_for_onion", cafe)
+    == ["ADD cheese AFTER beef [cheesy]", "SUB cheese FOR onion [cheese_for_onion]"]
+  expect ticket("garden wrap", cafe) == ["SUB lettuce FOR EACH bun [wrap]"]
 }
 
 test "an option isn't named for an addition that another took away" {
