@@ -5,10 +5,12 @@ import ./menu { load }
 import ./orders { history_of }
 import ./ticket
 
+type Food = bun | beef | onion | tofu | ham | egg
+type Dish = List<Food> where it.size <= 6
 type Action = leave_out | swap | add_after | add_before | double | start_with | top_with
 
 // `target` picks one of the items that are there when the option is put on.
-data Step { action: Action, target: u8 }
+data Step { action: Action, target: u8, food: Food }
 type Steps = List<Step> where it.size <= 6
 
 data Option { number: Int, action: Action, target: Text, food: Text }
@@ -44,6 +46,8 @@ fn Option.apply(self, items: [Item]) -> List<Item> {
       }
       :swap if is_target and @food != @target => result.push(Item { ..item, food: @food, options })
       :add_after if is_target => result.append([item, Item { ..added, pile: item.pile }])
+      :add_before if is_target and @food == @target =>
+        result.append([item, Item { ..added, pile: item.pile }])
       :add_before if is_target => result.append([Item { ..added, pile: top_pile(result) }, item])
       :double if is_target =>
         result.append([item, Item { ..added, pile: item.pile, food: @target }])
@@ -119,20 +123,20 @@ fn credits(items: [Item]) -> Text {
   "[{options.map(number => "m{number}").join(" ")}]"
 }
 
-// Each option brings an ingredient of its own.
-const extras: List<Text> = ["tofu", "ham", "egg", "kale", "corn", "rice"]
-
-test "a line tells what became of its own item, and names the options that did it" (steps: Steps) {
-  standard: List<Text> = ["bun", "beef", "onion", "tomato", "bun"]
+test "a line tells what became of its own item, and names the options that did it" (
+  dish: Dish,
+  steps: Steps,
+) {
+  standard = dish.map(food => Text(food.name))
   var items =
     List.filled_by(standard.size, i => Item { pile: i + 1, food: standard[i], is_standard: true })
-  var source = "ingredient bun, beef, onion, tomato, {extras.join(", ")}\n", order = "base"
+  var source = "ingredient bun, beef, onion, tofu, ham, egg\n", order = "base"
   source.add("dish base \{ ingredients = [{standard.join(", ")}]  price = $1 }\n")
   for number, step in steps {
     foods = foods_of(items)
     if foods.is_empty() { break }
     target = foods[Int(step.target) % foods.size]
-    option = Option { number, action: step.action, target, food: extras[number] }
+    option = Option { number, action: step.action, target, food: step.food.name }
     if option.is_unclear(items) { continue }
     items = option.apply(items)
     source.add(option.source())
