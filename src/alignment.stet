@@ -1,11 +1,29 @@
 // Matches up two versions of a list.
 import diff
+import ./value { Ingredient, names_of }
 
 // The new list, cut into what comes before all of the old items, and what each of them became.
 // An item that's unchanged became just itself, and one that's gone became nothing.
 pub data Alignment { first: List<Text>, became: List<List<Text>> }
 
 pub fn align(before: [Text], after: [Text]) -> Alignment { cut(after, choose_cuts(before, after)) }
+
+// Ingredients that were called for in the same place are matched first, so that a new one isn't
+// taken for its like beside it. Those between them are matched by name.
+pub fn align_ingredients(before: [Ingredient], after: [Ingredient]) -> Alignment {
+  (old_names, new_names) = (names_of(before), names_of(after))
+  var cuts = List<Size>(), start: Size = 0
+  for change in diff.items(before, after) {
+    :same(old_position, new_position) = change else continue
+    gap = choose_cuts(old_names[cuts.size..old_position], new_names[start..new_position])
+    for at in gap { cuts.push(start + at) }
+    cuts.push(new_position)
+    start = new_position + 1
+  }
+
+  for at in choose_cuts(old_names[cuts.size..], new_names[start..]) { cuts.push(start + at) }
+  cut(new_names, cuts)
+}
 
 // Each cut is where one old item's piece begins.
 pub fn cut(after: [Text], cuts: [Size]) -> Alignment {

@@ -1,12 +1,12 @@
 // Traces an order through its layers. The dish is cooked again as each layer is put on, and
 // whatever is different is that layer's doing, even if it only overrode a method that a lower
 // layer calls.
-import ./alignment { align }
+import ./alignment { align, align_ingredients }
 import ./interpreter { Plate, cook }
 import ./menu { Menu }
 import ./mistake { Mistake }
 import ./stacking { Selection }
-import ./value { Money }
+import ./value { Money, names_of }
 
 // The dish just after these layers were put on. There are several if the dish couldn't be made
 // without them all, as when a base leaves a method for others to define.
@@ -23,9 +23,9 @@ pub data Charge { amount: Money, layers: List<Size> }
 // The two lists on a plate.
 pub type Listing = ingredients | instructions
 
-pub fn Listing.of(self, plate: Plate) -> [Text] {
+pub fn Listing.of(self, plate: Plate) -> List<Text> {
   match self {
-    :ingredients => plate.ingredients
+    :ingredients => names_of(plate.ingredients)
     :instructions => plate.instructions
   }
 }
@@ -110,10 +110,11 @@ pub fn Fate.layers(self) -> List<Size> { @removed_by + @items.flat_map(item => i
 // what different options did to neighbors.
 pub fn History.fates(self) -> (List<Traced>, List<Fate>) {
   var first = List<Traced>()
-  var fates = @standard().ingredients.map(text => Fate { items: [Traced { text, layers: [] }] })
+  standard = names_of(@standard().ingredients)
+  var fates = standard.map(text => Fate { items: [Traced { text, layers: [] }] })
   for at in @standard_stage + 1..@stages.size {
     stage = @stages[at]
-    alignment = align(@stages[at - 1].plate.ingredients, stage.plate.ingredients)
+    alignment = align_ingredients(@stages[at - 1].plate.ingredients, stage.plate.ingredients)
     var position = first.size
     first = stage.added(alignment.first) + stage.rewritten(first, alignment.became[..position])
     for edit fate in fates {

@@ -38,8 +38,8 @@ test "an item is traced to the layer that added it, and those that swapped it" {
 
 test "an option goes beneath a mixin that the dish comes with, if the menu says so" {
   history = history_of(load(source), "cheeseburger double")
-  expect history.standard().ingredients == ["bun", "beef", "cheese"]
-  expect history.served().ingredients == ["bun", "beef", "cheese", "beef", "cheese"]
+  expect names_of(history.standard().ingredients) == ["bun", "beef", "cheese"]
+  expect names_of(history.served().ingredients) == ["bun", "beef", "cheese", "beef", "cheese"]
   expect billed("cheeseburger double") == ["5.00 sandwich burger", "0.50 cheesy", "2.50 double"]
 }
 

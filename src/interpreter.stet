@@ -2,13 +2,13 @@
 import ./expression { Expression, Link }
 import ./menu { Menu }
 import ./mistake { Mistake }
-import ./value { Misuse, Money, Value, show_money }
+import ./value { Ingredient, Misuse, Money, Value, show_money }
 
 pub type Price = Money where it >= 0
 
 // What a stack makes. Ingredients are in the order that they're assembled.
 pub data Plate {
-  ingredients: List<Text>,
+  ingredients: List<Ingredient>,
   instructions: List<Text>,
   price: Price,
   calls: List<Call>,  // in the order that they began
@@ -31,7 +31,7 @@ type Frame { height: Size, method: Text, depth: Size, variables: List<(Text, Val
 pub fn cook(menu: Menu, stack: [Size]) -> Plate {
   var machine = Machine { menu, stack }
   ingredients = machine.ask("ingredients").items().map(item => match item {
-    :ingredient(name) => name
+    :ingredient(ingredient) => ingredient
     else => fail machine.bad_answer("ingredients", "can't hold {item.kind()}: {item.source()}")
   })
 
@@ -104,7 +104,7 @@ fn Machine.evaluate(edit self, expression: Expression, edit frame: Frame) -> Val
     :literal(value) => value
     :name(name) => match frame.variables.last_where(variable => variable.0 == name) {
       some((_, value)) => value
-      none => @menu.foods[name]
+      none => @menu.foods[name].called_for(at)
     }
     :next => @send(frame.method, below: frame.height, depth: frame.depth + 1, at: at)
     :self_call(method) => @send(method, below: @stack.size, depth: frame.depth + 1, at: at)

@@ -1,4 +1,5 @@
 import ./menu { load }
+import ./value { names_of }
 
 // Cooks all of a menu's layers, on top of a plain burger.
 fn cook_all(layers: Str) -> Plate {
@@ -25,7 +26,7 @@ test "next calls the nearest layer beneath that has the method" {
 }
 
 test "self calls the topmost layer, even from the bottom one" {
-  expect cook_all(`mixin meatless { patty = tofu }`).ingredients == ["bun", "tofu"]
+  expect names_of(cook_all(`mixin meatless { patty = tofu }`).ingredients) == ["bun", "tofu"]
 }
 
 test "instructions start empty" {
@@ -42,7 +43,18 @@ test "loops and choices splice their lists" {
       }
     }
     `)
-  expect plate.ingredients == ["beef", "beef", "cheese", "cheese"]
+  expect names_of(plate.ingredients) == ["beef", "beef", "cheese", "cheese"]
+}
+
+test "an ingredient equals itself, wherever each was called for" {
+  plate = cook_all(`
+    mixin a {
+      is_same = self.patty == beef and not (self.patty != beef) and self.ingredients == [bun, beef]
+      is_other = self.patty == bun or patties == [beef, bun] or patties == [beef]
+      price = if self.is_same and not self.is_other { $1 } else { $2 }
+    }
+    `)
+  expect plate.price == 1
 }
 
 test "and, or and if only run what they need" {

@@ -5,7 +5,7 @@ import ./lint
 import ./mistake { Mistake }
 import ./ordering
 import ./reader { Name }
-import ./value { Value }
+import ./value { Ingredient, Value }
 
 // Everywhere else, a layer is known by its position in `layers`, where 0 applies first.
 pub data Menu {
@@ -41,10 +41,13 @@ pub fn Menu.names(self, layers: [Size]) -> List<Text> { layers.map(layer => @lay
 
 fn define_foods(written: Declarations) -> Map<Text, Value> {
   var foods = Map<Text, Value>()
-  for name in written.ingredients { define(edit foods, name, :ingredient(name.text)) }
+  for name in written.ingredients {
+    define(edit foods, name, :ingredient(Ingredient { name: name.text }))
+  }
+
   for group in written.groups {
     members = group.members.map(member => match foods.get(member.text) {
-      some(:ingredient(name)) => Value.ingredient(name)
+      some(:ingredient(ingredient)) => Value.ingredient(ingredient)
       else => fail Mistake { at: member.at, message: "no ingredient is named `{member.text}`" }
     })
 

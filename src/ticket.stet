@@ -3,11 +3,12 @@ import diff
 import ./alignment { align }
 import ./changes
 import ./history { History, Traced }
+import ./value { names_of }
 
 pub fn lines(history: History) -> List<Traced> { ingredient_lines(history) + step_lines(history) }
 
 fn ingredient_lines(history: History) -> List<Traced> {
-  standard = history.standard().ingredients
+  standard = names_of(history.standard().ingredients)
   (first, fates) = history.fates()
   var cuts = List<Size>(), cut = first.size
   for fate in fates {
@@ -15,7 +16,7 @@ fn ingredient_lines(history: History) -> List<Traced> {
     cut += fate.items.size
   }
 
-  needed = changes.between(standard, history.served().ingredients, cuts)
+  needed = changes.between(standard, names_of(history.served().ingredients), cuts)
   var lines = needed.edits.map(change => Traced {
     text: change.wording(standard),
     layers: in_layer_order(change.targets(standard).flat_map(at => fates[at].layers())),

@@ -30,6 +30,7 @@ const source = `
 const cafe = `
   ingredient bun, lettuce, beef, tofu, cheese, onion, tomato
   dish burger { ingredients = [bun, beef, onion, tomato, bun]  price = $6 }
+  dish roll { ingredients = [bun, bun]  price = $1 }
   dish garden { ingredients = [bun, lettuce, beef, bun]  price = $6 }
   mixin double { ingredients = next.add_after(beef, beef)  price = next + $2 }
   mixin cheese_for_onion { ingredients = next.replace(onion, cheese) }
@@ -37,6 +38,8 @@ const cafe = `
   mixin meatless { ingredients = next.replace(beef, tofu) }
   mixin no_onion { ingredients = next.without(onion) }
   mixin wrap { ingredients = next.replace(bun, lettuce) }
+  mixin onion_buns { ingredients = next.replace(bun, onion) }
+  mixin more_onion { ingredients = next.add_before(onion, onion) }
   mixin no_beef { ingredients = next.without(beef) }
   mixin no_cheese { ingredients = next.without(cheese) }
   mixin onion_back { ingredients = next.add_before(tomato, onion) }
@@ -83,6 +86,12 @@ test "a new item isn't mistaken for a neighbor of the same kind" {
   expect ticket("burger cheesy cheese_for_onion", cafe)
     == ["ADD cheese AFTER beef [cheesy]", "SUB cheese FOR onion [cheese_for_onion]"]
   expect ticket("garden wrap", cafe) == ["SUB lettuce FOR EACH bun [wrap]"]
+}
+
+test "more of an ingredient goes on that ingredient's line" {
+  expect ticket("burger more_onion", cafe) == ["ADD onion AFTER onion [more_onion]"]
+  expect ticket("roll onion_buns more_onion", cafe)
+    == ["SUB 2x onion FOR EACH bun [onion_buns more_onion]"]
 }
 
 test "an option isn't named for an addition that another took away" {

@@ -7,8 +7,14 @@ pub type Value =
   | money(Money)
   | truth(Bool)
   | text(Text)
-  | ingredient(Text)
+  | ingredient(Ingredient)
   | list(List<Value>)  // Lists are flat: one that's put in another is spliced into it.
+
+// `at` is where the menu called for it, which lets the ticket tell one cheese from another. A
+// menu's methods can't see that, so they compare values by `equals` and not by `==`.
+pub data Ingredient { name: Text, at: Size? = none }
+
+pub fn names_of(ingredients: [Ingredient]) -> List<Text> { ingredients.map(item => item.name) }
 
 // An operation that can't be done. The interpreter adds where it was tried.
 pub data Misuse { message: Text }
@@ -51,7 +57,7 @@ pub fn Value.source(self) -> Text {
     :money(amount) => show_money(amount)
     :truth(truth) => "{truth}"
     :text(text) => "\"" + text.replace("\\", "\\\\").replace("\"", "\\\"") + "\""
-    :ingredient(name) => name
+    :ingredient(ingredient) => ingredient.name
     :list(items) => "[" + items.map(item => item.source()).join(", ") + "]"
   }
 }
@@ -72,6 +78,24 @@ pub fn Value.items(self) -> List<Value> {
   if self is :list(items) { items } else { [self] }
 }
 
+pub fn Value.called_for(self, at: Size) -> Value {
+  match self {
+    :ingredient(ingredient) => :ingredient(Ingredient { ..ingredient, at })
+    :list(items) => :list(items.map(item => item.called_for(at)))
+    else => self
+  }
+}
+
+fn Value.equals(self, other: Value) -> Bool {
+  match (self, other) {
+    (:ingredient(a), :ingredient(b)) => a.name == b.name
+    (:list(a), :list(b)) => a.size == b.size and every i in 0..a.size { a[i].equals(b[i]) }
+    else => self == other
+  }
+}
+
+fn Value.is_among(self, sought: [Value]) -> Bool { sought.any(other => @equals(other)) }
+
 pub fn Operator.apply(self, left: Value, right: Value) -> Value {
   match (self, left, right) {
     (:add, :number(a), :number(b)) => :number(in_range(a.checked_add(b)))
@@ -85,8 +109,8 @@ pub fn Operator.apply(self, left: Value, right: Value) -> Value {
     (:divide, _, :number(0)) => fail Misuse { message: "can't divide by zero" }
     (:divide, :number(a), :number(b)) => :number(in_range(a.checked_div(b)))
     (:divide, :money(a), :number(b)) => :money(in_range(a.mul_div(1, b, :half_up)))
-    (:equal, _, _) if left.kind() == right.kind() => :truth(left == right)
-    (:unequal, _, _) if left.kind() == right.kind() => :truth(left != right)
+    (:equal, _, _) if left.kind() == right.kind() => :truth(left.equals(right))
+    (:unequal, _, _) if left.kind() == right.kind() => :truth(not left.equals(right))
     (:less, _, _) if amounts(left, right) is some((a, b)) => :truth(a < b)
     (:at_most, _, _) if amounts(left, right) is some((a, b)) => :truth(a <= b)
     (:greater, _, _) if amounts(left, right) is some((a, b)) => :truth(a > b)
@@ -111,7 +135,7 @@ fn amounts(left: Value, right: Value) -> (Int, Int)? {
 fn as_words(value: Value) -> Text {
   match value {
     :text(text) => text
-    :ingredient(name) => spoken(name)
+    :ingredient(ingredient) => spoken(ingredient.name)
     :number(_) | :money(_) | :truth(_) => value.source()
     :list(_) => fail adding_a_list()
   }
@@ -127,20 +151,28 @@ pub fn ListMethod.call(self, list: [Value], arguments: [Value]) -> Value {
 
   sought = arguments[0].items()
   match self {
-    :has => :truth(list.any(item => sought.has(item)))
-    :count => :number(list.count(item => sought.has(item)))
+    :has => :truth(list.any(item => item.is_among(sought)))
+    :count => :number(list.count(item => item.is_among(sought)))
     :without => rewrite(list, sought, _ => [])
     :replace => rewrite(list, sought, _ => arguments[1].items())
 
     // Adding nothing here would leave a customer paying for a topping that never arrives.
-    :add_before | :add_after if not list.any(item => sought.has(item)) => fail Misuse {
+    :add_before | :add_after if not list.any(item => item.is_among(sought)) => fail Misuse {
       message: "{@name} can't find {arguments[0].source()} in the list",
     }
-    :add_before => rewrite(list, sought, item => arguments[1].items() + item.items())
+    :add_before => rewrite(list, sought, item => with_before(item, arguments[1]))
     :add_after => rewrite(list, sought, item => item.items() + arguments[1].items())
   }
 }
 
+fn with_before(item: Value, added: Value) -> List<Value> {
+  var items = added.items() + item.items()
+
+  // More of the same goes behind the original, so that the ticket has both on the original's line.
+  if items[0].equals(item) { items.swap(0, items.size - 1) }
+  items
+}
+
 fn rewrite(list: [Value], sought: [Value], replacement: fn(Value) -> List<Value>) -> Value {
-  :list(list.flat_map(item => if sought.has(item) { replacement(item) } else { item.items() }))
+  :list(list.flat_map(item => if item.is_among(sought) { replacement(item) } else { item.items() }))
 }

@@ -1,4 +1,5 @@
-fn foods(names: Str) -> Value { :list(names.words().map(name => Value.ingredient(name))) }
+fn food(name: Str) -> Value { :ingredient(Ingredient { name }) }
+fn foods(names: Str) -> Value { :list(names.words().map(name => food(name))) }
 
 test "money is multiplied exactly, and divided to the nearest cent" {
   expect Operator.multiply.apply(:number(3), :money(0.35)) == :money(1.05)
@@ -30,7 +31,7 @@ test "no operands make an operator panic" (operator: Operator, left: Value, righ
 }
 
 test "text joins with anything but a list" {
-  expect Operator.add.apply(:text("Grill the "), :ingredient("beef_patty"))
+  expect Operator.add.apply(:text("Grill the "), food("beef_patty"))
     == :text("Grill the beef patty")
   expect Operator.add.apply(:money(-0.50), :text(" off")) == :text("-$0.50 off")
   expect Operator.add.apply(:text("Grill"), foods("beef")) fails adding_a_list()
@@ -41,7 +42,7 @@ test "a list's methods act on every item that's sought" {
   expect ListMethod.has.call(list, [foods("egg ham")]) == :truth(true)
   expect ListMethod.has.call(list, [foods("egg")]) == :truth(false)
   expect ListMethod.count.call(list, [foods("beef ham")]) == :number(3)
-  expect ListMethod.without.call(list, [:ingredient("beef")]) == foods("bun ham")
+  expect ListMethod.without.call(list, [food("beef")]) == foods("bun ham")
   expect ListMethod.replace.call(list, [foods("beef"), foods("a b")]) == foods("bun a b ham a b")
   expect ListMethod.add_before.call(list, [foods("beef"), foods("a")])
     == foods("bun a beef ham a beef")
@@ -51,7 +52,7 @@ test "a list's methods act on every item that's sought" {
 
 test "a topping with nowhere to go is refused" {
   method = each(ListMethod.add_before, :add_after)
-  expect method.call(foods("bun").items(), [:ingredient("beef"), foods("cheese")]) fails Misuse {
+  expect method.call(foods("bun").items(), [food("beef"), foods("cheese")]) fails Misuse {
     message: "{method.name} can't find beef in the list",
   }
 }
