@@ -1,11 +1,13 @@
 # Notes
 
 ## Open questions
-- The spec doesn't say what settles the order of two mixins that no rule relates. Here it's their
-  order in the menu file, so moving a mixin in the file can change a dish. The alternative is to
-  refuse such a menu, which would make authors rank every pair of toppings.
-- "A consistent layer order" is read as one order for the whole menu. So rules that contradict each
-  other are refused even if no customer could pick those layers together.
+- An addition is on the line of the item before it, even if it came from `add_before`. So adding
+  bacon before the tomato, and then leaving out the onion under it, gives `SUB bacon FOR onion`.
+  Saying `NO onion` there would move the bacon to another item's line. Is that preferred?
+- If one option leaves out the onion and another puts one back, in an order that has other changes,
+  the ticket tells both: `ADD onion AFTER beef` and `NO onion`. Should they cancel out?
+- An option that adds cheese to tofu does nothing until a later one says `patty = tofu`. The ticket
+  then names only the later one, as the Assembly does. Should rule 7 name both?
 
 ## What must always hold
 1. The order in which I tap my options never changes my dish or my price.
@@ -15,8 +17,12 @@
    others. A menu whose rules contradict each other is refused.
 5. I get every layer that I picked or that those inherit, and no other.
 6. The lines of my bill add up to my price, and no price is below zero.
+7. An option that added or swapped in an ingredient is named on the ticket line that asks for it.
 
 ## Other rules
+- The file's order decides between mixins that no rule relates, so moving one can change a dish.
+- A menu has one layer order. Rules that contradict each other are refused even if no customer could
+  pick those layers together.
 - Any mixin can be tapped, and tapping one twice is the same as tapping it once.
 - The sequence of the names after `extends` or `with` means nothing.
 - `after` and `before` hold through layers that an order doesn't have: if a is after b and b is
@@ -28,7 +34,12 @@
 - A menu is refused if it has an unknown name, or a method that nothing calls, which is usually a
   misspelled `price`.
 - An order is refused if its standard dish can't be made, since its ticket would have no base.
-- If a dish can't be made until a later layer is on, the trace credits those layers together.
+- If a dish can't be made until a later layer is on, the trace credits those layers together, and
+  the ticket counts them as one option.
+- A ticket line doesn't name an option for an addition that a later one took away, nor the one that
+  took it: doubling the beef and then leaving it out is `NO beef`, by the second option alone.
+- Of two like ingredients side by side, the Assembly may credit either as the new one, since it goes
+  by names. The ticket goes by where the menu called for each.
 - A bill lists the standard dish's layers and then the options', and leaves out any that didn't
   change the price.
 - A sample order that's refused doesn't stop the others.

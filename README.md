@@ -104,6 +104,14 @@ is always an item of the *standard* dish. If that has several, the line says `EA
 `beef #2`, though a plain `NO beef` means all of them. `SKIP:` is a standard instruction to leave
 out, and `STEP 3:` one that's new or has moved.
 
+An ingredient line tells what became of its own item as the options were put on, and names the
+options that did it, in layer order. Whatever an option adds goes on the line of the item that it
+then follows. An order that ends with the standard ingredients has no ingredient lines.
+
+Where one option rewrites several neighboring items at once, those that are still there count as
+kept. Between them, the new items replace the old ones one for one if there are as many. Otherwise
+they all go on the first one's line, and the rest are left out.
+
 ## How sure it is
 Proved, for every menu and order:
 - Two orders that tap the same options print the same report, whatever the sequence. That a clash
@@ -114,12 +122,14 @@ Proved, for every menu and order:
   `extends`, `after` and `before` into those rules is only tested, as are how ties are settled and
   that a menu is refused only for a real contradiction.
 - The ticket's changes, applied to the standard ingredients, give exactly the wanted ones, and no
-  two of them disagree about an item. Their wording, and that they're worked out from the right two
-  lists, are only tested, by a stand-in cook who reads the printed ticket.
+  two of them disagree about an item. If the wanted ones are the standard ones, there are no
+  changes. Their wording, and that they're worked out from the right two lists, are only tested, by
+  a stand-in cook who reads the printed ticket.
 - The charges on a bill add up to the price. Printing them is only tested.
 
 Checked on every run: no price is below zero, and no arithmetic overflows.
 
 Only tested: the parser, what expressions compute, that each method of a layer runs at most once in
-a cooking, and which layers a line is credited to. Whole reports are compared with a slow model on
-generated menus.
+a cooking, which ticket line an ingredient goes on, and which layers a line is credited to. On
+generated menus, whole reports are compared with a slow model, and ingredient lines with one that
+follows each item through the options.
