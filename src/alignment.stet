@@ -6,11 +6,19 @@ import ./value { Ingredient, names_of }
 // An item that's unchanged became just itself, and one that's gone became nothing.
 pub data Alignment { first: List<Text>, became: List<List<Text>> }
 
-pub fn align(before: [Text], after: [Text]) -> Alignment { cut(after, choose_cuts(before, after)) }
+pub fn align(before: [Text], after: [Text]) -> Alignment {
+  claim result.became.size == before.size
+  claim result.first + result.became.flat_map(piece => piece) == after
+
+  cut(after, choose_cuts(before, after))
+}
 
 // Ingredients that were called for in the same place are matched first, so that a new one isn't
 // taken for its like beside it. Those between them are matched by name.
 pub fn align_ingredients(before: [Ingredient], after: [Ingredient]) -> Alignment {
+  claim result.became.size == before.size
+  claim result.first + result.became.flat_map(piece => piece) == names_of(after)
+
   (old_names, new_names) = (names_of(before), names_of(after))
   var cuts = List<Size>(), start: Size = 0
   for change in diff.items(before, after) {
@@ -45,6 +53,8 @@ pub fn cut(after: [Text], cuts: [Size]) -> Alignment {
 }
 
 pub fn choose_cuts(before: [Text], after: [Text]) -> List<Size> {
+  claim result.size == before.size
+
   var cuts = List<Size>(), start: Size = 0
   for change in diff.items(before, after) {
     :same(old_position, new_position) = change else continue
@@ -60,6 +70,8 @@ pub fn choose_cuts(before: [Text], after: [Text]) -> List<Size> {
 // Shares the new items from `start` to `end` among the old ones that they replace: one each if
 // there are as many, and otherwise all to the first.
 fn cut_gap(edit cuts: List<Size>, gone: Size, start: Size, end: Size) {
+  claim cuts.size == (old cuts).size + gone
+
   for i in 0..gone {
     cuts.push(if i == 0 or gone == end - start { start + i } else { end })
   }
