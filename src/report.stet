@@ -11,7 +11,8 @@ pub fn for_order(menu: Menu, order: Order, shows_calls: Bool) -> Text {
   for_selection(menu, select(menu, order), shows_calls)
 }
 
-// Tapping the same options in another sequence doesn't change one byte of the report.
+// Tapping the same options in another sequence doesn't change whether the order is served, or one
+// byte of its report.
 pub proof fn sequence_of_taps_is_ignored(menu: Menu, a: Order, b: Order, shows_calls: Bool) {
   require a.dish.text == b.dish.text
   require every tap in a.taps {
@@ -22,11 +23,17 @@ pub proof fn sequence_of_taps_is_ignored(menu: Menu, a: Order, b: Order, shows_c
     any other in a.taps { other.text == tap.text }
   }
 
-  claim if for_order(menu, a, shows_calls) returns first {
-    if for_order(menu, b, shows_calls) returns second { first == second }
+  claim if if_served(menu, a, shows_calls) returns first {
+    if if_served(menu, b, shows_calls) returns second { first == second }
   }
 
   stacking.sequence_of_taps_is_ignored(menu, a, b)
+  stacking.sequence_of_taps_is_ignored(menu, b, a)
+}
+
+// Returns none for an order that's refused.
+fn if_served(menu: Menu, order: Order, shows_calls: Bool) -> Text? {
+  for_order(menu, order, shows_calls) catch _ { return none }
 }
 
 pub fn title(dish: Str, options: [Text]) -> Text {
