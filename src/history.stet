@@ -31,12 +31,27 @@ pub fn Listing.of(self, plate: Plate) -> List<Text> {
 }
 
 pub fn record(menu: Menu, selection: Selection) -> History {
+  // What's served is cooked from the order's whole stack, and the standard dish from its own.
+  claim if succeeds {
+    result.stack == stacking.stack(menu, selection.dish, selection.options)
+  }
+
+  claim if succeeds { identical(result.served(), cook(menu, result.stack)) }
+  claim if succeeds {
+    identical(result.standard(), cook(menu, stacking.stack(menu, selection.dish, [])))
+  }
+
   stack = stacking.stack(menu, selection.dish, selection.options)
   if stacking.objection(menu, selection.dish, stack) is some(message) {
     fail Mistake { at: none, message }
   }
 
   standard = stacking.stack(menu, selection.dish, [])
+  proof stacking.keeps_standard_layers(menu, selection.dish, selection.options)
+  prove if every layer in stack { standard.has(layer) } { standard == stack } by {
+    same_members_sorted(standard, stack, (x, y) => x < y)
+  }
+
   standard_stages = put_on(menu, [], standard)
   standard_stage = standard_stages.size - 1
   History { stages: standard_stages + put_on(menu, standard, stack), stack, standard_stage }
@@ -44,13 +59,38 @@ pub fn record(menu: Menu, selection: Selection) -> History {
 
 // Adds the layers that `start` lacks one at a time, each in its own place in `stack`.
 fn put_on(menu: Menu, start: [Size], stack: [Size]) -> List<Stage> {
+  claim if succeeds {
+    result.is_empty() == every layer in stack { start.has(layer) }
+  }
+
+  claim if succeeds and result.last() is some(last) {
+    cook(menu, stack) returns _ and identical(last.plate, cook(menu, stack))
+  }
+
+  claim if fails { cook(menu, stack) fails _ }
+
   var stages = List<Stage>(), present = Set.of(start), waiting = List<Size>()
-  for layer in stack {
+  for done, layer in stack {
+    invariant every other: Size {
+      present.has(other) == (start.has(other) or stack[..done].has(other))
+    }
+
+    invariant if every other in stack { start.has(other) } {
+      stages.is_empty()
+    } else if every other in stack { present.has(other) } {
+      cook(menu, stack) returns _
+        and stages.last() is some(last)
+        and identical(last.plate, cook(menu, stack))
+    }
+
     if not present.add(layer) { continue }
     waiting.push(layer)
-    plate = cook(menu, stack.filter(other => present.has(other))) catch mistake {
+    part = stack.filter(other => present.has(other))
+    prove (part.size == stack.size) == every other in stack { present.has(other) }
+    prove if part.size == stack.size { part == stack }
+    plate = cook(menu, part) catch mistake {
       // Nobody ordered a part of the stack, so only the whole has to work.
-      if present.size < stack.size { continue }
+      if part.size < stack.size { continue }
       fail mistake
     }
 

@@ -68,6 +68,7 @@ fn is_tapped(layer: Layer, taps: [Name]) -> Bool { taps.any(tap => tap.text == l
 // Returns the stack of a dish with these options. With none, that's the standard dish.
 pub fn stack(menu: Menu, dish: Size, options: [Size]) -> List<Size> {
   claim rises(result)
+  claim every layer in result { layer < menu.layers.size }
 
   // Nothing is left out.
   claim result.has(dish) and every option in options { result.has(option) }
@@ -81,9 +82,10 @@ pub fn stack(menu: Menu, dish: Size, options: [Size]) -> List<Size> {
 
   // Nothing is there without a reason.
   claim every layer in result {
-    layer == dish or options.has(layer) or any other in result {
-      menu.layers[other].parents.has(layer) or menu.layers[other].comes_with.has(layer)
-    }
+    layer == dish
+      or options.has(layer)
+      or (any child in result { menu.layers[child].parents.has(layer) })
+      or any base in with_ancestors(menu.layers, [dish]) { menu.layers[base].comes_with.has(layer) }
   }
 
   bases = with_ancestors(menu.layers, [dish])
@@ -95,10 +97,39 @@ pub fn stack(menu: Menu, dish: Size, options: [Size]) -> List<Size> {
   }
 
   prove every mixin in included {
-    any base in layers { menu.layers[base].comes_with.has(mixin) }
+    any base in bases { menu.layers[base].comes_with.has(mixin) }
   }
 
   layers
+}
+
+// Options never take a layer away from the standard dish.
+pub proof fn keeps_standard_layers(menu: Menu, dish: Size, options: [Size]) {
+  claim if stack(menu, dish, []) returns standard and stack(menu, dish, options) returns whole {
+    every layer in standard { whole.has(layer) }
+  }
+
+  if stack(menu, dish, []) returns standard and stack(menu, dish, options) returns whole {
+    inherited_in_both(menu.layers, standard, whole, 0)
+  }
+}
+
+proof fn inherited_in_both(layers: [Layer], part: [Size], whole: [Size], lowest: Int) {
+  require parents_come_first(layers)
+  require every layer in part { layer < layers.size }
+  require every layer in part {
+    whole.has(layer) or any child in part { layers[child].parents.has(layer) }
+  }
+
+  require every layer in whole {
+    layer < layers.size and every parent in layers[layer].parents { whole.has(parent) }
+  }
+
+  decreases layers.size - lowest
+
+  claim every layer in part { layer < lowest or whole.has(layer) }
+
+  if lowest < layers.size { inherited_in_both(layers, part, whole, lowest + 1) }
 }
 
 fn with_ancestors(layers: [Layer], picked: [Size]) -> List<Size> {
@@ -148,7 +179,7 @@ fn mark(edit flags: List<Bool>, chosen: [Size]) {
 }
 
 // Layers that rise are in the menu's order, and none of them comes twice.
-spec fn rises(stack: [Size]) -> Bool {
+pub spec fn rises(stack: [Size]) -> Bool {
   every j in 0..stack.size {
     every i in 0..j { stack[i] < stack[j] }
   }
