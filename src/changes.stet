@@ -42,7 +42,7 @@ pub fn between(standard: [Text], wanted: [Text], cuts: [Size]) -> Changes {
 }
 
 // What a cook makes by following the changes.
-spec fn applied(changes: Changes, standard: [Text]) -> [Text] {
+pub spec fn applied(changes: Changes, standard: [Text]) -> [Text] {
   changes.first + range_list(0, standard.size).flat_map(i => outcome(changes.edits, standard, i))
 }
 

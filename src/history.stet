@@ -13,8 +13,12 @@ import ./value { Money, names_of }
 pub data Stage { layers: List<Size>, plate: Plate }
 
 // The first stages build the standard dish, and the rest add the customer's options.
-pub data History { stack: List<Size>, stages: List<Stage>, standard_stage: Size }
-  where standard_stage < stages.size
+// Only `record` makes one, so its claims hold of every history that a report is printed from.
+pub type History {
+  pub readonly stack: List<Size>,
+  pub readonly stages: List<Stage>,
+  pub readonly standard_stage: Size,
+} where standard_stage < stages.size
 
 // A line of output, with the layers that it came from.
 pub data Traced { text: Text, layers: List<Size> }

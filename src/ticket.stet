@@ -1,13 +1,46 @@
 // The kitchen ticket, which says only how an order differs from the standard dish.
 import diff
 import ./alignment { align }
-import ./changes
-import ./history { History, Traced }
+import ./changes { Changes }
+import ./interpreter { Plate, cook }
+import ./menu { Menu }
+import ./stacking { Selection, stack }
+import ./history { History, Traced, record }
 import ./value { names_of }
 
 pub fn lines(history: History) -> List<Traced> { ingredient_lines(history) + step_lines(history) }
 
+// An order's ticket leads from what the standard stack cooks to what the order's whole stack does.
+pub proof fn ticket_makes_the_order(menu: Menu, selection: Selection) {
+  claim if record(menu, selection) returns history and ingredient_lines(history) returns written {
+    leads(
+      written,
+      from: cook(menu, stack(menu, selection.dish, [])),
+      to: cook(menu, stack(menu, selection.dish, selection.options)),
+    )
+  }
+}
+
+// These lines are the words for changes that turn one plate's ingredients into the other's.
+spec fn leads(written: [Traced], from: Plate, to: Plate) -> Bool {
+  standard = from.ingredients.map(item => item.name)
+  any needed: Changes {
+    changes.applied(needed, standard) == to.ingredients.map(item => item.name)
+      and spells(written, needed, standard)
+  }
+}
+
+// There's a line for each change, and no other.
+spec fn spells(written: [Traced], needed: Changes, standard: [Text]) -> Bool {
+  start = if needed.first.is_empty() { 0 } else { 1 }
+  written.size == start + needed.edits.size
+    and (start == 0 or needed.wording_of_first() == written[0].text)
+    and every i, change in needed.edits { written[start + i].text == change.wording(standard) }
+}
+
 fn ingredient_lines(history: History) -> List<Traced> {
+  claim leads(result, from: history.standard(), to: history.served())
+
   standard = names_of(history.standard().ingredients)
   (first, fates) = history.fates()
   var cuts = List<Size>(), cut = first.size
