@@ -24,11 +24,30 @@ type Machine {
   calls: List<Call> = [],
   call_positions: Map<(Size, Text), Size> = Map(),
 }
+  claim every position, call in @calls {
+    @call_positions.get((call.layer, call.method)) == position
+  }
+  // No run is ever forgotten.
+  claim every method {
+    @calls.size >= (old @calls).size and every position, call in old @calls {
+      @calls[position].layer == call.layer and @calls[position].method == call.method
+    }
+  }
 
 // The method that's running. `height` is its layer's position in the stack.
 type Frame { height: Size, method: Text, depth: Size, variables: List<(Text, Value)> = [] }
 
 pub fn cook(menu: Menu, stack: [Size]) -> Plate {
+  // No method of a layer runs twice.
+  claim if succeeds {
+    every position, call in result.calls {
+      not has_run(result.calls[..position], call.layer, call.method)
+    }
+  }
+
+  // A method's body is only evaluated by `run`, which lists it among the calls.
+  claim never uses Machine.evaluate except [Machine.run]
+
   var machine = Machine { menu, stack }
   ingredients = machine.ask("ingredients").items().map(item => match item {
     :ingredient(ingredient) => ingredient
@@ -47,6 +66,10 @@ pub fn cook(menu: Menu, stack: [Size]) -> Plate {
   }
 
   Plate { ingredients, instructions, price, calls: take machine.calls }
+}
+
+spec fn has_run(calls: [Call], layer: Size, method: Str) -> Bool {
+  any call in calls { call.layer == layer and call.method == method }
 }
 
 fn Machine.ask(edit self, method: Str) -> Value {
@@ -77,15 +100,22 @@ fn Machine.send(edit self, method: Str, below: Size, depth: Size, at: Size?) -> 
     fail Mistake { at, message: "no layer {place} defines `{method}`" }
   }
 
-  layer = @stack[height]
-  key = (layer, Text(method))
-  if @call_positions.get(key) is some(position) {
+  if @call_positions.get((@stack[height], Text(method))) is some(position) {
     return @calls[position].value
       else fail Mistake { at, message: "{@layer_name(height)}.{method} needs its own answer" }
   }
 
+  @run(height, method, depth)
+}
+
+fn Machine.run(edit self, height: Size, method: Str, depth: Size) -> Value {
+  proved require height < @stack.size and not has_run(@calls, @stack[height], method)
+
+  claim has_run(@calls, (old @stack)[height], method)
+
+  layer = @stack[height]
   position = @calls.size
-  @call_positions[key] = position
+  @call_positions[(layer, Text(method))] = position
   @calls.push(Call { layer, method, depth, value: none })
   var frame = Frame { height, method, depth }
   menu = @menu
