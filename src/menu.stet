@@ -28,13 +28,59 @@ pub fn parents_come_first(layers: [Layer]) -> Bool {
   every i in 0..layers.size { layers[i].parents.all(parent => parent < i) }
 }
 
-pub fn load(source: Str) -> Menu {
-  written = declarations.parse(source)
+pub fn load(source: Str) -> Menu { build(declarations.parse(source)) }
+
+fn build(take written: Declarations) -> Menu {
+  // Every layer that's written is on the menu, and its heading is followed.
+  claim if succeeds {
+    every layer in written.layers {
+      any position in 0..result.layers.size { follows_heading(result.layers, position, layer) }
+    }
+  }
+
   foods = define_foods(written)
   lint.check_methods(written.layers, foods)
   arranged = arrange(written.layers)
   index = Index.of(arranged)
-  Menu { layers: arranged.map(layer => resolve(layer, index)), foods, samples: written.orders }
+  layers = arranged.map(layer => resolve(layer, index))
+  prove every position, layer in arranged { follows_heading(layers, position, layer) }
+  Menu { layers, foods, samples: written.orders }
+}
+
+// The layer at this position is linked to just those that its heading names, and is on the side of
+// each that it asks for.
+spec fn follows_heading(layers: [Layer], position: Int, written: declarations.Layer) -> Bool {
+  layers.get(position) is some(layer)
+    and layer.name == written.name.text
+    and layer.kind == written.kind
+    and every at, other in layers {
+      is_linked_as_written(layer, written, other.name, at)
+        and (at < position or not says(written, :extends, other.name))
+        and (at < position or not says(written, :after, other.name))
+        and (at > position or not says(written, :before, other.name))
+    }
+}
+
+spec fn is_linked_as_written(
+  layer: Layer,
+  written: declarations.Layer,
+  other: Text,
+  at: Int,
+) -> Bool {
+  layer.parents.has(at) == says(written, :extends, other)
+    and layer.comes_with.has(at) == says(written, :comes_with, other)
+    and layer.only_for.has(at) == says(written, :only_for, other)
+    and layer.excludes.has(at) == says(written, :excludes, other)
+}
+
+spec fn says(layer: declarations.Layer, relation: Relation, target: Text) -> Bool {
+  any link in layer.links { link.relation == relation and link.target.text == target }
+}
+
+spec fn goes_above(upper: declarations.Layer, lower: declarations.Layer) -> Bool {
+  says(upper, :extends, lower.name.text)
+    or says(upper, :after, lower.name.text)
+    or says(lower, :before, upper.name.text)
 }
 
 pub fn Menu.names(self, layers: [Size]) -> List<Text> { layers.map(layer => @layers[layer].name) }
@@ -66,15 +112,27 @@ fn define<T>(edit known: Map<Text, T>, name: Name, take meaning: T) {
 }
 
 // Finds the layers of one list by name.
-type Index { by_name: Map<Text, (Size, Kind)> }
+type Index { by_name: Map<Text, (Size, Kind)>, layers: ProofOnly<List<declarations.Layer>> }
+  claim every position, layer in @layers {
+    @by_name.get(layer.name.text) is some((at, _)) and at == position
+  }
+  claim every name, entry in @by_name {
+    entry.0 < @layers.size and @layers[entry.0].name.text == name
+  }
 
 fn Index.of(layers: [declarations.Layer]) -> Index {
+  claim if succeeds { identical(result.layers[..], layers) }
+
   var by_name = Map<Text, (Size, Kind)>()
   for position, layer in layers { define(edit by_name, layer.name, (position, layer.kind)) }
-  Index { by_name }
+  Index { by_name, layers: proof_only(layers) }
 }
 
 fn Index.targets(self, layer: declarations.Layer, relation: Relation) -> List<Size> {
+  claim if succeeds {
+    every at, other in @layers { result.has(at) == says(layer, relation, other.name.text) }
+  }
+
   layer.links.filter(link => link.relation == relation).map(link => {
     wanted = declarations.target_kind(layer.kind, relation) else panic("the parser allowed it")
     match @by_name.get(link.target.text) {
@@ -90,18 +148,70 @@ pub fn unknown_layer(kind: Kind, name: Name) -> Mistake {
 
 // No rule orders a dish against a mixin, so listing the dishes first keeps them all beneath.
 fn arrange(written: [declarations.Layer]) -> List<declarations.Layer> {
-  layers = written.sorted_by(layer => layer.kind == :mixin)
-  index = Index.of(layers)
-  var beneath = layers.map(layer => index.targets(layer, :extends) + index.targets(layer, :after))
-  for position, layer in layers {
-    for upper in index.targets(layer, :before) { beneath[upper].push(position) }
+  claim if succeeds {
+    every layer in written { result.has(layer) }
   }
 
+  claim if succeeds {
+    every upper in 0..result.size {
+      every lower in 0..result.size {
+        if goes_above(result[upper], result[lower]) { lower < upper }
+      }
+    }
+  }
+
+  layers = written.sorted_by(layer => layer.kind == :mixin)
+  beneath = find_rules(layers)
   order = ordering.linearize(beneath) catch circle {
     fail contradiction(circle.layers.map(position => layers[position].name))
   }
 
+  prove every upper in 0..order.size {
+    every lower in 0..order.size {
+      if beneath[order[upper]].has(order[lower]) { lower < upper }
+    }
+  }
+
   order.map(position => layers[position])
+}
+
+// Returns the layers that have to be beneath each one.
+fn find_rules(layers: [declarations.Layer]) -> List<List<Size>> {
+  claim if succeeds {
+    result.size == layers.size and every upper in 0..layers.size {
+      every lower in 0..layers.size {
+        result[upper].has(lower) == goes_above(layers[upper], layers[lower])
+      }
+    }
+  }
+
+  index = Index.of(layers)
+  var beneath = layers.map(layer => index.targets(layer, :extends) + index.targets(layer, :after))
+  for position, layer in layers {
+    invariant beneath.size == layers.size and every upper in 0..layers.size {
+      every lower in 0..layers.size {
+        beneath[upper].has(lower)
+          == (says(layers[upper], :extends, layers[lower].name.text)
+            or says(layers[upper], :after, layers[lower].name.text)
+            or (lower < position and says(layers[lower], :before, layers[upper].name.text)))
+      }
+    }
+
+    put_beneath(edit beneath, position, index.targets(layer, :before))
+  }
+
+  beneath
+}
+
+fn put_beneath(edit beneath: List<List<Size>>, layer: Size, uppers: [Size]) {
+  claim beneath.size == (old beneath).size and every upper in 0..beneath.size {
+    every lower in 0..beneath.size {
+      beneath[upper].has(lower)
+        == ((old beneath)[upper].has(lower) or (lower == layer and uppers.has(upper)))
+    }
+  }
+
+  for upper in uppers { beneath[upper].push(layer) }
 }
 
 fn contradiction(circle: [Name]) -> Mistake {
@@ -113,6 +223,11 @@ fn contradiction(circle: [Name]) -> Mistake {
 }
 
 fn resolve(layer: declarations.Layer, index: Index) -> Layer {
+  claim if succeeds { result.name == layer.name.text and result.kind == layer.kind }
+  claim if succeeds {
+    every at, other in index.layers { is_linked_as_written(result, layer, other.name.text, at) }
+  }
+
   var methods = Map<Text, Expression>()
   for method in layer.methods { define(edit methods, method.name, method.body) }
   Layer {

@@ -18,6 +18,10 @@ pub fn linearize(beneath: [List<Size>]) -> List<Size> {
     every i in 0..result.size { not result[..i].has(result[i]) }
   }
 
+  claim if succeeds {
+    every layer in 0..beneath.size { result.has(layer) }
+  }
+
   // A layer comes after all that has to be beneath it.
   claim if succeeds {
     every i in 0..result.size {
@@ -28,6 +32,7 @@ pub fn linearize(beneath: [List<Size>]) -> List<Size> {
   var order = List<Size>(), is_placed = List.filled(beneath.size, false)
   while order.size < beneath.size {
     invariant every layer in 0..beneath.size { is_placed[layer] == order.has(layer) }
+    invariant is_placed.count(flag => flag) == order.size
 
     layer = first_ready(beneath, is_placed) else fail find_circle(beneath, is_placed)
     order.push(layer)
