@@ -35,15 +35,21 @@ pub fn Listing.of(self, plate: Plate) -> List<Text> {
 }
 
 pub fn record(menu: Menu, selection: Selection) -> History {
+  spec whole = stacking.stack(menu, selection.dish, selection.options)
+  spec plain = stacking.stack(menu, selection.dish, [])
+
   // What's served is cooked from the order's whole stack, and the standard dish from its own.
   claim if succeeds {
-    result.stack == stacking.stack(menu, selection.dish, selection.options)
+    result.stack == whole and identical(result.served(), cook(menu, whole))
   }
 
-  claim if succeeds { identical(result.served(), cook(menu, result.stack)) }
-  claim if succeeds {
-    identical(result.standard(), cook(menu, stacking.stack(menu, selection.dish, [])))
-  }
+  claim if succeeds { identical(result.standard(), cook(menu, plain)) }
+
+  // An order is served just when the menu allows it, and both of those can be cooked.
+  claim succeeds
+    == (stacking.is_allowed(menu, whole)
+      and cook(menu, plain) succeeds
+      and cook(menu, whole) succeeds)
 
   stack = stacking.stack(menu, selection.dish, selection.options)
   if stacking.objection(menu, selection.dish, stack) is some(message) {

@@ -200,8 +200,19 @@ fn positions(flags: [Bool]) -> List<Size> {
   found
 }
 
+// Each layer is on a dish that it's for, and beside none that it excludes.
+pub spec fn is_allowed(menu: Menu, stack: [Size]) -> Bool {
+  every position in stack {
+    menu.layers.get(position) is some(layer)
+      and (layer.only_for.is_empty() or any base in layer.only_for { stack.has(base) })
+      and every rival in layer.excludes { not stack.has(rival) }
+  }
+}
+
 // Returns why the menu doesn't allow this stack, or none if it does.
 pub fn objection(menu: Menu, dish: Size, stack: [Size]) -> Text? {
+  claim (result is none) == is_allowed(menu, stack)
+
   for position in stack {
     layer = menu.layers[position]
     if not layer.only_for.is_empty() and not layer.only_for.any(base => stack.has(base)) {
