@@ -6,9 +6,10 @@ import ./mistake { Mistake }
 import ./orders { order_of }
 
 type Food = bun | beef | tofu | ham
-type Mixin = Int where 0 <= it < 4
+type Member = Int where 0 <= it < 4
 type Relation = extends | after | before
-data Rule { owner: Mixin, relation: Relation, target: Mixin }
+data Rule { owner: Member, relation: Relation, target: Member }
+data Link { owner: Member, target: Member }
 
 type Recipe =
   | top_with(Food)
@@ -18,23 +19,59 @@ type Recipe =
   | double(Food)
   | choose_patty(Food)
 
-data Sketch { sides: List<Food>, recipes: [Recipe; 4], rules: [Rule?; 3] }
+// Four dishes, or four mixins, and the rules among them.
+data Family { recipes: [Recipe; 4], rules: [Rule?; 3] }
+
+// Every dish extends one named base, which has a patty and these sides.
+data Sketch {
+  sides: List<Food>,
+  dishes: Family,
+  mixins: Family,
+  comes_with: [Link?; 3],
+  only_for: [Link?; 3],
+  excludes: [Link?; 2],
+}
+
+data Layer { name: Text, recipe: Recipe, digit: Int }
+
+fn Sketch.dish(self, n: Int) -> Layer {
+  Layer { name: "d{n}", recipe: @dishes.recipes[n], digit: n + 5 }
+}
+
+fn Sketch.mixin(self, n: Int) -> Layer {
+  Layer { name: "m{n}", recipe: @mixins.recipes[n], digit: n + 1 }
+}
 
 fn Sketch.source(self) -> Text {
-  sides = @sides.map(food => food.name).join(", ")
   var source = "ingredient bun, beef, tofu, ham\n"
-  for mixin, recipe in @recipes {
-    source.add("mixin m{mixin}")
-    for rule in @all_rules() {
-      if rule.owner == mixin { source.add(" {rule.relation.name} m{rule.target}") }
-    }
+  for n in 0..4 {
+    source.add("mixin m{n}{@mixins.heading(n, "m")}")
+    for target in targets(@only_for, n) { source.add(" for d{target}") }
+    for target in targets(@excludes, n) { source.add(" excludes m{target}") }
+    source.add(@mixin(n).body())
 
-    // This price comes out differently if a layer runs twice, or out of turn.
-    source.add(" \{ {recipe.source()}  price = next * 10 + ${mixin + 1} }\n")
+    source.add("dish d{n} extends base{@dishes.heading(n, "d")}")
+    for target in targets(@comes_with, n) { source.add(" with m{target}") }
+    source.add(@dish(n).body())
   }
 
+  sides = @sides.map(food => food.name).join(", ")
   source + "dish base \{ patty = beef  ingredients = [self.patty, {sides}]  price = $9 }"
 }
+
+fn targets(links: [Link?], owner: Int) -> List<Int> {
+  links.filter_map(link => link).filter(link => link.owner == owner).map(link => Int(link.target))
+}
+
+fn Family.heading(self, owner: Int, prefix: Str) -> Text {
+  @all_rules()
+    .filter(rule => rule.owner == owner)
+    .map(rule => " {rule.relation.name} {prefix}{rule.target}")
+    .join("")
+}
+
+// This price comes out differently if a layer runs twice, or out of turn.
+fn Layer.body(self) -> Text { " \{ {@recipe.source()}  price = next * 10 + ${@digit} }\n" }
 
 fn Recipe.source(self) -> Text {
   match self {
@@ -47,10 +84,10 @@ fn Recipe.source(self) -> Text {
   }
 }
 
-fn Sketch.all_rules(self) -> List<Rule> { @rules.filter_map(rule => rule) }
+fn Family.all_rules(self) -> List<Rule> { @rules.filter_map(rule => rule) }
 
-// Tries every order of the mixins, in dictionary order, for the first that obeys the rules.
-fn Sketch.model_order(self) -> List<Int>? {
+// Tries every order of the members, in dictionary order, for the first that obeys the rules.
+fn Family.model_order(self) -> List<Int>? {
   for code in 0..256 {
     order: List<Int> = [code / 64, code / 16 % 4, code / 4 % 4, code % 4]
     if Set.of(order).size == 4 and @all_rules().all(rule => rule.is_obeyed(order)) { return order }
@@ -60,27 +97,60 @@ fn Sketch.model_order(self) -> List<Int>? {
 }
 
 fn Rule.is_obeyed(self, order: [Int]) -> Bool {
-  owner = order.find(@owner) else panic("every mixin is in the order")
-  target = order.find(@target) else panic("every mixin is in the order")
+  owner = order.find(@owner) else panic("every member is in the order")
+  target = order.find(@target) else panic("every member is in the order")
   if @relation == :before { owner < target } else { owner > target }
 }
 
-fn Sketch.inherits(self, child: Int, ancestor: Int) -> Bool {
+fn Family.inherits(self, child: Int, ancestor: Int) -> Bool {
   child == ancestor
     or @all_rules().any(
       rule => rule.relation == :extends and rule.owner == child and @inherits(rule.target, ancestor)
     )
 }
 
-fn Sketch.model_ingredients(self, mixins: [Int]) -> List<Text> {
-  var patty = Food.beef
+fn Family.without_contradictions(self) -> Family {
+  var kept = Family { ..self, rules: [none; 3] }
+  for i, rule in @rules {
+    kept.rules[i] = rule
+    if kept.model_order() is none { kept.rules[i] = none }
+  }
+
+  kept
+}
+
+// Returns these members and all that they inherit, in order.
+fn Family.brought_in(self, picked: [Int]) -> List<Int> {
+  order = @model_order() else panic("the rules agree")
+  order.filter(member => picked.any(pick => @inherits(pick, member)))
+}
+
+// Returns the layers on top of the base, or none if the menu doesn't allow them together.
+fn Sketch.model_stack(self, dish: Int?, taps: [Int]) -> List<Layer>? {
+  dishes = @dishes.brought_in([dish].filter_map(picked => picked))
+  mixins = @mixins.brought_in(dishes.flat_map(n => targets(@comes_with, n)) + taps)
   for mixin in mixins {
-    if @recipes[mixin] is :choose_patty(food) { patty = food }
+    homes = targets(@only_for, mixin)
+    if not homes.is_empty() and not dishes.any(n => homes.has(n)) { return none }
+    if mixins.any(other => targets(@excludes, mixin).has(other)) { return none }
+  }
+
+  dishes.map(n => @dish(n)) + mixins.map(n => @mixin(n))
+}
+
+fn model_cents(layers: [Layer]) -> Int {
+  cents("9" + layers.map(layer => "{layer.digit}").join("") + "00")
+}
+
+fn Sketch.model_ingredients(self, layers: [Layer]) -> List<Text> {
+  var patty = Food.beef
+  for layer in layers {
+    if layer.recipe is :choose_patty(food) { patty = food }
   }
 
   var foods: List<Food> = [patty] + @sides
-  for mixin in mixins {
-    foods = match @recipes[mixin] {
+  for layer in layers {
+    foods = match layer.recipe {
       :top_with(food) => foods + [food]
       :start_with(food) => [food] + foods
       :leave_out(food) => foods.filter(other => other != food)
@@ -111,39 +181,80 @@ fn cents(amount: Str) -> Int {
   amount.replace("$", "").replace(".", "").to_int() else panic("{amount} isn't money")
 }
 
-fn report_of(menu: Menu, taps: [Mixin]) -> Text {
-  for_order(menu, order_of("base" + taps.map(tap => " m{tap}").join("")), shows_calls: true)
+// Returns none if the order is refused. With no dish, it orders the base.
+fn report_of(menu: Menu, dish: Int?, taps: [Int]) -> Text? {
+  name = dish.map(n => "d{n}") else "base"
+  if_served(menu, order_of(name + taps.map(tap => " m{tap}").join("")), shows_calls: true)
 }
 
-test "a report matches the model" (sketch: Sketch, taps: List<Mixin>) {
-  order = sketch.model_order() else {
+fn Sketch.check_order(self, menu: Menu, dish: Int?, taps: [Int]) {
+  served = report_of(menu, dish, taps)
+  expect report_of(menu, dish, taps.reversed()) == served
+  expect report_of(menu, dish, Set.of(taps.sorted()).keys()) == served
+
+  allowed = @model_stack(dish, taps)
+  expect (served is none) == (allowed is none)
+  report = served else return
+  layers = allowed else return
+  standard = @model_stack(dish, []) else panic("fewer layers are allowed too")
+  expect report.lines()[1] == "Layers: base" + layers.map(layer => " > {layer.name}").join("")
+
+  ingredients = @model_ingredients(layers)
+  expect cells(report, "Assembly").map(line => line[1]) == ingredients
+
+  ticket = cells(report, "Ticket")
+  expect ticket[0] == [dish.map(n => "D{n}") else "BASE"]
+  expect ticket[1..].all(line => line[1].starts_with("[m"))
+  expect follow_ticket(@model_ingredients(standard), ticket[1..].map(line => line[0]))
+    == ingredients
+
+  bill = cells(report, "Price").map(line => cents(line[0]))
+  expect bill.last() == model_cents(layers) and bill[..bill.size - 1].sum() == model_cents(layers)
+
+  // Each layer is charged for once: the standard dish's, and then the options'.
+  billed = standard + layers.filter(layer => not standard.has(layer))
+  expect cells(report, "Price")[1..bill.size - 1].map(line => line[1])
+    == billed.map(layer => "[{layer.name}]")
+
+  calls = cells(report, "Calls").map(line => line[0])
+  expect Set.of(calls).size == calls.size
+  expect calls.count(call => call.ends_with(".price")) == layers.size + 1
+}
+
+test "a report matches the model" (sides: List<Food>, mixins: Family, taps: List<Member>) {
+  sketch = Sketch {
+    sides,
+    dishes: Family { ..mixins, rules: [none; 3] },
+    mixins,
+    comes_with: [none; 3],
+    only_for: [none; 3],
+    excludes: [none; 2],
+  }
+
+  if mixins.model_order() is none {
     expect load(sketch.source()) fails Mistake { .. }
     return
   }
 
+  sketch.check_order(load(sketch.source()), none, taps.map(tap => Int(tap)))
+}
+
+test "so does one for a dish that inherits, comes with mixins or doesn't allow some" (
+  drawn: Sketch,
+  taps: [Member?; 4],
+) {
+  if drawn.dishes.model_order() is none { expect load(drawn.source()) fails Mistake { .. } }
+
+  sketch = Sketch {
+    ..drawn,
+    dishes: drawn.dishes.without_contradictions(),
+    mixins: drawn.mixins.without_contradictions(),
+  }
+
   menu = load(sketch.source())
-  report = report_of(menu, taps)
-  expect report_of(menu, taps.reversed()) == report
-  expect report_of(menu, Set.of(taps.sorted()).keys()) == report
-
-  mixins = order.filter(mixin => taps.any(tap => sketch.inherits(tap, mixin)))
-  expect report.lines()[1] == "Layers: base" + mixins.map(mixin => " > m{mixin}").join("")
-
-  ingredients = sketch.model_ingredients(mixins)
-  expect cells(report, "Assembly").map(line => line[1]) == ingredients
-
-  ticket = cells(report, "Ticket")
-  expect ticket[0] == ["BASE"] and ticket[1..].all(line => line[1].starts_with("[m"))
-  expect follow_ticket(sketch.model_ingredients([]), ticket[1..].map(line => line[0]))
-    == ingredients
-
-  price = cents("9" + mixins.map(mixin => "{mixin + 1}").join("") + "00")
-  bill = cells(report, "Price").map(line => cents(line[0]))
-  expect bill.last() == price and bill[..bill.size - 1].sum() == price
-
-  calls = cells(report, "Calls").map(line => line[0])
-  expect Set.of(calls).size == calls.size
-  expect calls.count(call => call.ends_with(".price")) == mixins.size + 1
+  for dish in 0..4 {
+    sketch.check_order(menu, dish, taps.filter_map(tap => tap).map(tap => Int(tap)))
+  }
 }
 
 const diner: [u8] = embed "../examples/diner.menu"
