@@ -46,3 +46,43 @@ fn read_items(items: Str) -> List<Text> {
     List.filled(1, Text(item))
   })
 }
+
+// Returns every list of steps that these SKIP and STEP lines could mean. There are several if a
+// skipped step is in the standard dish twice, or a standard step may have been moved or repeated.
+pub fn follow_steps(standard: [Text], lines: [Text]) -> List<List<Text>> {
+  var readings: List<List<Text>> = [copy standard], numbered = List<(Int, Text)>()
+  for line in lines {
+    (label, some(step)) = line.cut_text(": ") else panic("the cook can't read: {line}")
+    if label == "SKIP" {
+      readings = without_one(readings, step)
+    } else {
+      number = label.trim_prefix("STEP ").to_int() else panic("the cook can't read: {line}")
+      numbered.push((number, step))
+      readings = Set.of(readings + without_one(readings, step)).keys()
+    }
+  }
+
+  for (number, step) in numbered {
+    readings.retain(steps => number <= steps.size + 1)
+    for edit steps in readings { steps.insert(number - 1, step) }
+  }
+
+  readings
+}
+
+fn without_one(readings: [List<Text>], unwanted: Str) -> List<List<Text>> {
+  var shorter = Set<List<Text>>()
+  for steps in readings {
+    for at, step in steps {
+      if step == unwanted { shorter.add(steps[..at] + steps[at + 1..]) }
+    }
+  }
+
+  shorter.keys()
+}
+
+test "the cook follows the steps, and can't skip one that isn't there" {
+  expect follow_steps(["a", "b"], ["SKIP: a", "STEP 2: c"]) == [["b", "c"]]
+  expect follow_steps(["a", "b"], ["STEP 2: a"]) == [["a", "a", "b"], ["b", "a"]]
+  expect follow_steps(["a", "b"], ["SKIP: c"]).is_empty()
+}

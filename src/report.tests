@@ -1,6 +1,6 @@
 // Compares printed reports with a slow model, on generated menus. The model calls none of the
 // program's code.
-import ./cook { follow_ticket }
+import ./cook { follow_steps, follow_ticket }
 import ./menu { load }
 import ./mistake { Mistake }
 import ./orders { order_of }
@@ -19,12 +19,24 @@ type Recipe =
   | double(Food)
   | choose_patty(Food)
 
-// Four dishes, or four mixins, and the rules among them.
-data Family { recipes: [Recipe; 4], rules: [Rule?; 3] }
+// The base grills its patty, so a layer's own step may meet that one.
+type Step = toast | wrap | grill_beef | grill_tofu
 
-// Every dish extends one named base, which has a patty and these sides.
+type Chore =
+  | nothing
+  | begin_with(Step)
+  | end_with(Step)
+  | skip(Step)
+  | change(Step, Step)
+  | do_last(Step)
+
+// Four dishes, or four mixins, and the rules among them.
+data Family { recipes: [Recipe; 4], chores: [Chore; 4], rules: [Rule?; 3] }
+
+// Every dish extends one named base, which has a patty, and these sides and steps.
 data Sketch {
   sides: List<Food>,
+  steps: [Step?; 4],
   dishes: Family,
   mixins: Family,
   comes_with: [Link?; 3],
@@ -32,14 +44,14 @@ data Sketch {
   excludes: [Link?; 2],
 }
 
-data Layer { name: Text, recipe: Recipe, digit: Int }
+data Layer { name: Text, recipe: Recipe, chore: Chore, digit: Int }
 
 fn Sketch.dish(self, n: Int) -> Layer {
-  Layer { name: "d{n}", recipe: @dishes.recipes[n], digit: n + 5 }
+  Layer { name: "d{n}", recipe: @dishes.recipes[n], chore: @dishes.chores[n], digit: n + 5 }
 }
 
 fn Sketch.mixin(self, n: Int) -> Layer {
-  Layer { name: "m{n}", recipe: @mixins.recipes[n], digit: n + 1 }
+  Layer { name: "m{n}", recipe: @mixins.recipes[n], chore: @mixins.chores[n], digit: n + 1 }
 }
 
 fn Sketch.source(self) -> Text {
@@ -56,7 +68,10 @@ fn Sketch.source(self) -> Text {
   }
 
   sides = @sides.map(food => food.name).join(", ")
-  source + "dish base \{ patty = beef  ingredients = [self.patty, {sides}]  price = $9 }"
+  steps = @steps.filter_map(step => step).map(step => step.source()).join(", ")
+  source
+    + "dish base \{ patty = beef  ingredients = [self.patty, {sides}]  price = $9\n"
+    + "instructions = [\"grill_\" + self.patty, {steps}] }"
 }
 
 fn targets(links: [Link?], owner: Int) -> List<Int> {
@@ -71,7 +86,9 @@ fn Family.heading(self, owner: Int, prefix: Str) -> Text {
 }
 
 // This price comes out differently if a layer runs twice, or out of turn.
-fn Layer.body(self) -> Text { " \{ {@recipe.source()}  price = next * 10 + ${@digit} }\n" }
+fn Layer.body(self) -> Text {
+  " \{ {@recipe.source()}  {@chore.source()}  price = next * 10 + ${@digit} }\n"
+}
 
 fn Recipe.source(self) -> Text {
   match self {
@@ -81,6 +98,19 @@ fn Recipe.source(self) -> Text {
     :swap(from, to) => "ingredients = next.replace({from.name}, {to.name})"
     :double(food) => "ingredients = for x in next \{ if x == {food.name} \{ [x, x] } else \{ x } }"
     :choose_patty(food) => "patty = {food.name}"
+  }
+}
+
+fn Step.source(self) -> Text { "\"{@name}\"" }
+
+fn Chore.source(self) -> Text {
+  match self {
+    :nothing => ""
+    :begin_with(step) => "instructions = [{step.source()}, next]"
+    :end_with(step) => "instructions = [next, {step.source()}]"
+    :skip(step) => "instructions = next.without({step.source()})"
+    :change(from, to) => "instructions = next.replace({from.source()}, {to.source()})"
+    :do_last(step) => "instructions = [next.without({step.source()}), {step.source()}]"
   }
 }
 
@@ -142,13 +172,39 @@ fn model_cents(layers: [Layer]) -> Int {
   cents("9" + layers.map(layer => "{layer.digit}").join("") + "00")
 }
 
-fn Sketch.model_ingredients(self, layers: [Layer]) -> List<Text> {
+fn model_patty(layers: [Layer]) -> Food {
   var patty = Food.beef
   for layer in layers {
     if layer.recipe is :choose_patty(food) { patty = food }
   }
 
-  var foods: List<Food> = [patty] + @sides
+  patty
+}
+
+fn Sketch.model_steps(self, layers: [Layer]) -> List<Text> {
+  var steps: List<Text> = ["grill_{model_patty(layers).name}"]
+  for step in @steps.filter_map(step => step) { steps.push(step.name) }
+  for layer in layers {
+    match layer.chore {
+      :nothing => {}
+      :begin_with(step) => steps.insert(0, step.name)
+      :end_with(step) => steps.push(step.name)
+      :skip(step) => steps.retain(other => other != step.name)
+      :change(from, to) => for edit step in steps {
+        if step == from.name { step = to.name }
+      }
+      :do_last(step) => {
+        steps.retain(other => other != step.name)
+        steps.push(step.name)
+      }
+    }
+  }
+
+  steps
+}
+
+fn Sketch.model_ingredients(self, layers: [Layer]) -> List<Text> {
+  var foods: List<Food> = [model_patty(layers)] + @sides
   for layer in layers {
     foods = match layer.recipe {
       :top_with(food) => foods + [food]
@@ -205,8 +261,11 @@ fn Sketch.check_order(self, menu: Menu, dish: Int?, taps: [Int]) {
   ticket = cells(report, "Ticket")
   expect ticket[0] == [dish.map(n => "D{n}") else "BASE"]
   expect ticket[1..].all(line => line[1].starts_with("[m"))
-  expect follow_ticket(@model_ingredients(standard), ticket[1..].map(line => line[0]))
-    == ingredients
+  swaps = ticket[1..].filter(line => not line[0].contains(": ")).map(line => line[0])
+  expect follow_ticket(@model_ingredients(standard), swaps) == ingredients
+
+  expect cells(report, "Instructions").map(line => line[1]) == @model_steps(layers)
+  @check_steps(standard, layers, ticket[1 + swaps.size..])
 
   bill = cells(report, "Price").map(line => cents(line[0]))
   expect bill.last() == model_cents(layers) and bill[..bill.size - 1].sum() == model_cents(layers)
@@ -221,9 +280,45 @@ fn Sketch.check_order(self, menu: Menu, dish: Int?, taps: [Int]) {
   expect calls.count(call => call.ends_with(".price")) == layers.size + 1
 }
 
-test "a report matches the model" (sides: List<Food>, mixins: Family, taps: List<Member>) {
+fn Sketch.check_steps(self, standard: [Layer], layers: [Layer], lines: [List<Text>]) {
+  (usual, wanted) = (@model_steps(standard), @model_steps(layers))
+  expect follow_steps(usual, lines.map(line => line[0])).has(wanted)
+  expect lines.is_empty() == (wanted == usual)
+
+  // These are the steps as each option is put on.
+  options = layers.filter(layer => not standard.has(layer))
+  stages = List.filled_by(
+    options.size + 1,
+    n => @model_steps(layers.filter(layer => not options[n..].has(layer))),
+  )
+  for line in lines {
+    (_, some(step)) = line[0].cut_text(": ") else panic("the cook has read it")
+
+    // A step is only skipped as often as it's gone, and not when it has just moved.
+    skips = lines.count(other => other[0] == "SKIP: {step}")
+    expect skips == max(times(usual, step) - times(wanted, step), 0)
+
+    // The line names each option that added or removed its step, and none that changed no step.
+    named = line[1].trim_prefix("[").trim_suffix("]").split_text(", ").list()
+    expect named.all(name => options.any(option => option.name == name))
+    for n, option in options {
+      if times(stages[n], step) != times(stages[n + 1], step) { expect named.has(option.name) }
+      if stages[n] == stages[n + 1] { expect not named.has(option.name) }
+    }
+  }
+}
+
+fn times(steps: [Text], step: Str) -> Int { steps.count(other => other == step) }
+
+test "a report matches the model" (
+  sides: List<Food>,
+  steps: [Step?; 4],
+  mixins: Family,
+  taps: List<Member>,
+) {
   sketch = Sketch {
     sides,
+    steps,
     dishes: Family { ..mixins, rules: [none; 3] },
     mixins,
     comes_with: [none; 3],
