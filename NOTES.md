@@ -6,8 +6,12 @@
   Saying `NO onion` there would move the bacon to another item's line. Is that preferred?
 - If one option leaves out the onion and another puts one back, in an order that has other changes,
   the ticket tells both: `ADD onion AFTER beef` and `NO onion`. Should they cancel out?
-- An option that adds cheese to tofu does nothing until a later one says `patty = tofu`. The ticket
-  then names only the later one, as the Assembly does. Should rule 7 name both?
+- An option that acts on tofu does nothing until a later one says `patty = tofu`. The ticket names
+  both for an ingredient that it adds or swaps in (rule 7). A `NO`, `SKIP` or `STEP` line, the
+  Assembly, the Instructions and the bill name only the later one. Should they name both too?
+- The ticket's steps can be read two ways. `SKIP: Flip` doesn't say which of two flips, and
+  `STEP 3: Toast` doesn't say whether the toasting has moved or is done again. Only the Instructions
+  settle it. Should the ticket have words for those?
 
 ## What must always hold
 1. The order in which I tap my options never changes my dish or my price.
@@ -40,6 +44,8 @@
   took it: doubling the beef and then leaving it out is `NO beef`, by the second option alone.
 - Of two like ingredients side by side, the Assembly may credit either as the new one, since it goes
   by names. The ticket goes by where the menu called for each.
+- If the ticket takes an option's ingredient for a standard one of the same kind, that option is
+  named on every line that asks for that kind.
 - A bill lists the standard dish's layers and then the options', and leaves out any that didn't
   change the price.
 - A sample order that's refused doesn't stop the others.

@@ -106,7 +106,9 @@ out, and `STEP 3:` one that's new or has moved.
 
 An ingredient line tells what became of its own item as the options were put on, and names the
 options that did it, in layer order. Whatever an option adds goes on the line of the item that it
-then follows. An order that ends with the standard ingredients has no ingredient lines.
+then follows. An order that ends with the standard ingredients has no ingredient lines. If an
+ingredient took two options, as when one says `patty = tofu` and another adds a second `self.patty`,
+its line names both, whichever applies first.
 
 Where one option rewrites several neighboring items at once, those that are still there count as
 kept. Between them, the new items replace the old ones one for one if there are as many. Otherwise

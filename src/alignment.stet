@@ -21,7 +21,7 @@ pub fn align_ingredients(before: [Ingredient], after: [Ingredient]) -> Alignment
 
   (old_names, new_names) = (names_of(before), names_of(after))
   var cuts = List<Size>(), start: Size = 0
-  for change in diff.items(before, after) {
+  for change in diff.items(identities(before), identities(after)) {
     :same(old_position, new_position) = change else continue
     gap = choose_cuts(old_names[cuts.size..old_position], new_names[start..new_position])
     for at in gap { cuts.push(start + at) }
@@ -31,6 +31,10 @@ pub fn align_ingredients(before: [Ingredient], after: [Ingredient]) -> Alignment
 
   for at in choose_cuts(old_names[cuts.size..], new_names[start..]) { cuts.push(start + at) }
   cut(new_names, cuts)
+}
+
+fn identities(ingredients: [Ingredient]) -> List<(Str, Size?)> {
+  ingredients.map(item => (item.name[..], item.at))
 }
 
 // Each cut is where one old item's piece begins.

@@ -5,6 +5,7 @@ import ./alignment { align, align_ingredients }
 import ./interpreter { Plate, cook }
 import ./menu { Menu }
 import ./mistake { Mistake }
+import ./origins { Origin }
 import ./stacking { Selection }
 import ./value { Money, names_of }
 
@@ -18,6 +19,7 @@ pub type History {
   pub readonly stack: List<Size>,
   pub readonly stages: List<Stage>,
   pub readonly standard_stage: Size,
+  origins: List<Origin>,  // of each served ingredient
 } where standard_stage < stages.size
 
 // A line of output, with the layers that it came from.
@@ -64,7 +66,9 @@ pub fn record(menu: Menu, selection: Selection) -> History {
 
   standard_stages = put_on(menu, [], standard)
   standard_stage = standard_stages.size - 1
-  History { stages: standard_stages + put_on(menu, standard, stack), stack, standard_stage }
+  stages = standard_stages + put_on(menu, standard, stack)
+  found = origins.find(menu, standard, stack, stages[stages.size - 1].plate)
+  History { stack, stages, standard_stage, origins: found }
 }
 
 // Adds the layers that `start` lacks one at a time, each in its own place in `stack`.
@@ -178,7 +182,26 @@ pub fn History.fates(self) -> (List<Traced>, List<Fate>) {
     }
   }
 
+  @credit_origins(edit first, edit fates)
   (first, fates)
+}
+
+// Adds the options that put an item in without its showing at their own stage.
+fn History.credit_origins(self, edit first: List<Traced>, edit fates: List<Fate>) {
+  var is_changed = List.filled(first.size, true)
+  for fate in fates {
+    for item in fate.items { is_changed.push(not item.layers.is_empty()) }
+  }
+
+  credits = origins.of_changed(@served().ingredients, @origins, is_changed)
+  var position = first.size
+  for at in 0..first.size { first[at].layers.extend(credits[at]) }
+  for edit fate in fates {
+    for edit item in fate.items {
+      item.layers.extend(credits[position])
+      position += 1
+    }
+  }
 }
 
 // Returns what each layer did to the price, leaving out those that did nothing.

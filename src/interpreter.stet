@@ -17,6 +17,10 @@ pub data Plate {
 // One run of one layer's method. `value` is none until it returns.
 pub data Call { layer: Size, method: Text, depth: Size, value: Value? }
 
+pub fn Call.answer(self) -> read Value {
+  @value else panic("every call returned, since the dish was made")
+}
+
 // A method has no arguments and no effects, so it's run once and its answer is kept.
 type Machine {
   menu: read Menu,
@@ -68,6 +72,21 @@ pub fn cook(menu: Menu, stack: [Size]) -> Plate {
   Plate { ingredients, instructions, price, calls: take machine.calls }
 }
 
+// Returns what `next` would give for each of these methods at that height, where it would work.
+pub fn answers_beneath(
+  menu: Menu,
+  stack: [Size],
+  height: Size,
+  methods: [Text],
+) -> Map<Text, Value> {
+  var machine = Machine { menu, stack }, answers = Map<Text, Value>()
+  for method in methods {
+    answers[method] = machine.send(method, below: height, depth: 0, at: none) catch _ { continue }
+  }
+
+  answers
+}
+
 spec fn has_run(calls: [Call], layer: Size, method: Str) -> Bool {
   any call in calls { call.layer == layer and call.method == method }
 }
@@ -101,8 +120,9 @@ fn Machine.send(edit self, method: Str, below: Size, depth: Size, at: Size?) -> 
   }
 
   if @call_positions.get((@stack[height], Text(method))) is some(position) {
-    return @calls[position].value
+    answer = @calls[position].value
       else fail Mistake { at, message: "{@layer_name(height)}.{method} needs its own answer" }
+    return answer.answered_by(position)
   }
 
   @run(height, method, depth)
@@ -121,7 +141,7 @@ fn Machine.run(edit self, height: Size, method: Str, depth: Size) -> Value {
   menu = @menu
   value = @evaluate(menu.layers[layer].methods[method], edit frame)
   @calls[position].value = value
-  value
+  value.answered_by(position)
 }
 
 fn Machine.layer_name(self, height: Size) -> Str { @menu.layers[@stack[height]].name }

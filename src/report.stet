@@ -84,10 +84,9 @@ fn bill_rows(menu: Menu, history: History) -> List<List<Text>> {
 // Each call is indented beneath the one that made it.
 fn call_rows(menu: Menu, history: History) -> List<List<Text>> {
   history.served().calls.map(call => {
-    answer = call.value else panic("every call returned, since the dish was made")
     row([
       "{"  ".repeat(call.depth)}{menu.layers[call.layer].name}.{call.method}",
-      "= {answer.source()}",
+      "= {call.answer().source()}",
     ])
   })
 }

@@ -116,3 +116,60 @@ test "steps that are new or have moved are on the ticket" {
 test "a line has a layer to blame even when options only shuffle the dish" {
   expect ticket("pile flip flop").all(line => not line.ends_with("[]"))
 }
+
+// The options before `meatless` do nothing until there's tofu.
+const deli = `
+  ingredient bun, lettuce, beef, tofu, onion, cheese, swiss, ham
+  dish burger {
+    patty = beef
+    toppings = onion
+    slice = cheese
+    ingredients = [bun, self.patty, self.toppings, bun]
+    price = $5
+  }
+  mixin tofu_cheese { ingredients = next.replace(tofu, [tofu, cheese]) }
+  mixin tofu_slice { ingredients = next.replace(tofu, [tofu, self.slice]) }
+  mixin tofu_twice { ingredients = for x in next { if x == tofu { [x, x] } else { x } } }
+  mixin tofu_side { toppings = if self.patty == tofu { [next, next] } else { next } }
+  mixin tofu_first { ingredients = if next.has(tofu) { [lettuce, next] } else { next } }
+  mixin ham_for_tofu { ingredients = next.replace(tofu, ham) }
+  mixin swiss_for_cheese { ingredients = next.replace(cheese, swiss) }
+  mixin no_cheese { ingredients = next.without(cheese) }
+  mixin meatless { patty = tofu }
+  mixin swiss { slice = swiss }
+  mixin topped { ingredients = [next, self.slice] }
+  mixin patty_topping { toppings = [next, self.patty] }
+  mixin wrap { ingredients = [lettuce, self.patty, self.toppings, lettuce] }
+  mixin cheese_first { ingredients = [next.without([bun, beef, onion]), next.without(cheese)] }
+  `
+
+test "an option is named even if it does nothing until a later one overrides a method" {
+  for option in ["tofu_cheese", "tofu_slice"] {
+    expect ticket("burger meatless {option}", deli)
+      == ["SUB tofu, cheese FOR beef [{option} meatless]"]
+  }
+
+  expect ticket("burger meatless tofu_twice", deli)
+    == ["SUB 2x tofu FOR beef [tofu_twice meatless]"]
+  expect ticket("burger meatless ham_for_tofu", deli)
+    == ["SUB ham FOR beef [ham_for_tofu meatless]"]
+  expect ticket("burger meatless tofu_side", deli)
+    == ["SUB tofu FOR beef [meatless]", "ADD onion AFTER onion [tofu_side meatless]"]
+  expect ticket("burger meatless tofu_first", deli)
+    == ["ADD lettuce FIRST [tofu_first meatless]", "SUB tofu FOR beef [meatless]"]
+  expect ticket("burger meatless tofu_cheese swiss_for_cheese", deli)
+    == ["SUB tofu, swiss FOR beef [tofu_cheese swiss_for_cheese meatless]"]
+}
+
+test "an option is named for an ingredient that a later one asks it for, or moves" {
+  expect ticket("burger swiss topped", deli) == ["ADD swiss AFTER bun #2 [swiss topped]"]
+  expect ticket("burger topped cheese_first", deli) == ["ADD cheese FIRST [topped cheese_first]"]
+}
+
+test "an option isn't named for an ingredient that it only passed on" {
+  expect ticket("burger meatless tofu_cheese no_cheese", deli) == ["SUB tofu FOR beef [meatless]"]
+  expect ticket("burger meatless wrap", deli)
+    == ["SUB lettuce FOR EACH bun [wrap]", "SUB tofu FOR beef [meatless]"]
+  expect ticket("burger meatless patty_topping", deli)
+    == ["SUB tofu FOR beef [meatless]", "ADD tofu AFTER onion [meatless patty_topping]"]
+}

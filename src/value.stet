@@ -11,8 +11,12 @@ pub type Value =
   | list(List<Value>)  // Lists are flat: one that's put in another is spliced into it.
 
 // `at` is where the menu called for it, which lets the ticket tell one cheese from another. A
-// menu's methods can't see that, so they compare values by `equals` and not by `==`.
-pub data Ingredient { name: Text, at: Size? = none }
+// menu's methods can't see that or `taken_from`, so they compare values by `equals` and not by
+// `==`.
+pub data Ingredient { name: Text, at: Size? = none, taken_from: Source? = none }
+
+// The nth ingredient in the answer to one of a cooking's calls.
+pub data Source { call: Size, nth: Size }
 
 pub fn names_of(ingredients: [Ingredient]) -> List<Text> { ingredients.map(item => item.name) }
 
@@ -74,8 +78,11 @@ pub fn Value.kind(self) -> Str {
 }
 
 // Wherever a list is wanted, any other value stands for a list of just itself.
-pub fn Value.items(self) -> List<Value> {
-  if self is :list(items) { items } else { [self] }
+pub fn Value.items(take self) -> List<Value> {
+  match take self {
+    :list(items) => items
+    other => [other]
+  }
 }
 
 pub fn Value.called_for(self, at: Size) -> Value {
@@ -84,6 +91,21 @@ pub fn Value.called_for(self, at: Size) -> Value {
     :list(items) => :list(items.map(item => item.called_for(at)))
     else => self
   }
+}
+
+pub fn Value.answered_by(take self, call: Size) -> Value {
+  var answer = self, nth: Size = 0
+  if edit answer is :ingredient(ingredient) { ingredient.taken_from = Source { call, nth } }
+  if edit answer is :list(items) {
+    for edit item in items {
+      if edit item is :ingredient(ingredient) {
+        ingredient.taken_from = Source { call, nth }
+        nth += 1
+      }
+    }
+  }
+
+  answer
 }
 
 fn Value.equals(self, other: Value) -> Bool {

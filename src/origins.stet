@@ -1,0 +1,138 @@
+// Follows each served ingredient back through the methods that ran, to the options that put it in.
+// Cooking a layer at a time misses some of those: an option that adds cheese to tofu does nothing
+// until a later one says `patty = tofu`.
+import ./alignment { align_ingredients }
+import ./interpreter { Call, Plate }
+import ./menu { Menu }
+import ./value { Ingredient, Value }
+
+// The options that added one ingredient, or swapped it in.
+pub type Origin = List<Size>
+
+// Returns the origin of each served ingredient. An option is any layer that `standard` lacks.
+pub fn find(menu: Menu, standard: [Size], stack: [Size], served: Plate) -> List<Origin> {
+  options = Set.of(stack).difference(Set.of(standard))
+  lowest_option = stack.find_where(layer => options.has(layer))
+    else return List.filled(served.ingredients.size, List<Size>())
+  calls = ingredient_calls(served)
+
+  // An option that doesn't call `next` is compared with what the dish itself would have answered,
+  // so that it isn't credited with what it only lists again.
+  var lowest_layers = Map<Text, Size>()
+  for call in calls { lowest_layers[call.method] = call.layer }
+  lowest_layers.retain((_, layer) => options.has(layer))
+  hidden = interpreter.answers_beneath(menu, stack, lowest_option, lowest_layers.keys())
+
+  var origins = List.filled(calls.size, List<Origin>()), last_returned = Map<Text, Size>()
+  for position in in_order_of_return(calls) {
+    call = calls[position]
+    answer = ingredients_in(call.answer())
+    var found = answer.map(item => match item.taken_from {
+      some(source) => copy origins[source.call][source.nth]
+      none => List<Size>()
+    })
+
+    option: Size? = if options.has(call.layer) { call.layer } else { none }
+    if last_returned.put(call.method, position) is some(next) {
+      (before, after) = numbered_alike(ingredients_in(calls[next].answer()), answer, next)
+      credit(edit found, option, before, origins[next], after)
+    } else {
+      before = hidden.get(call.method).map(value => ingredients_in(value)) else []
+      credit(edit found, option, before, List.filled(before.size, List<Size>()), answer)
+    }
+
+    origins[position] = found
+  }
+
+  origins[0]
+}
+
+// An item has the origin of the one whose place it took, and is the option's too unless it was
+// kept.
+fn credit(
+  edit found: List<Origin>,
+  option: Size?,
+  before: [Ingredient],
+  earlier: [Origin],
+  answer: [Ingredient],
+) {
+  alignment = align_ingredients(before, answer)
+  var is_kept = List.filled(answer.size, false), start = alignment.first.size
+  for nth, piece in alignment.became {
+    if piece.is_empty() { continue }
+    is_kept[start] = piece[0] == before[nth].name
+    if found[start] != earlier[nth] { found[start] = merged(found[start], earlier[nth]) }
+    start += piece.size
+  }
+
+  layer = option else return
+  for nth in 0..answer.size {
+    if not is_kept[nth] { found[nth].push_unique(layer) }
+  }
+}
+
+// Copies of an item were called for in one place, so that can't tell them apart. This numbers the
+// items of `next`'s answer instead, and gives the same number to the first that's taken from each.
+fn numbered_alike(
+  take before: List<Ingredient>,
+  take after: List<Ingredient>,
+  next: Size,
+) -> (List<Ingredient>, List<Ingredient>) {
+  for nth in 0..before.size { before[nth].at = nth }
+  var is_taken = List.filled(before.size, false)
+  for edit item in after {
+    item.at = none
+    if item.taken_from is some(source) and source.call == next and not is_taken[source.nth] {
+      is_taken[source.nth] = true
+      item.at = source.nth
+    }
+  }
+
+  (before, after)
+}
+
+fn merged(a: [Size], b: [Size]) -> Origin { Set.of(a + b).keys() }
+
+// The kiosk asks for the ingredients first, so these are its first call and those that it led to.
+fn ingredient_calls(plate: Plate) -> [Call] {
+  end = plate.calls.find_where(call => call.depth == 0 and call.method != "ingredients")
+  plate.calls[..end else plate.calls.size]
+}
+
+fn in_order_of_return(calls: [Call]) -> List<Size> {
+  var returned = List<Size>(), running = List<Size>()
+  for position, call in calls {
+    returned.append(running.split_off(call.depth).reversed())
+    running.push(position)
+  }
+
+  returned + running.reversed()
+}
+
+fn ingredients_in(answer: Value) -> List<Ingredient> {
+  match answer {
+    :ingredient(ingredient) => [ingredient]
+    :list(items) =>
+      items.filter_map(item => if item is :ingredient(ingredient) { ingredient } else { none })
+    else => []
+  }
+}
+
+// Leaves origins on just the items that the ticket asks for. It may take an option's item for a
+// standard one of the same kind, and ask for that one instead, so those get that item's origin.
+pub fn of_changed(served: [Ingredient], found: [Origin], is_changed: [Bool]) -> List<Origin> {
+  var mistaken = Map<Text, Origin>()
+  for at, item in served {
+    if is_changed[at] { continue }
+    for option in found[at] { mistaken.get_or_insert(item.name, []).push_unique(option) }
+  }
+
+  var credits = List.filled(served.size, List<Size>())
+  for at, item in served {
+    if not is_changed[at] { continue }
+    credits[at] = found[at]
+    if mistaken.get(item.name) is some(options) { credits[at].extend(options) }
+  }
+
+  credits
+}

@@ -1,0 +1,174 @@
+// Checks who is named for each ingredient, on generated orders whose options may override `patty`.
+// The model is told what each option does, and calls none of the program's code.
+import ./cook { follow_ticket }
+import ./menu { load }
+import ./orders { history_of }
+import ./ticket
+
+type Food = bun | beef | onion | tofu | ham | egg | fish | kale
+type Action = choose_patty | top_with_patty | leave_out | swap | add_after | add_before | double
+data Option { action: Action, target: Food, food: Food }
+type Options = List<Option> where it.size <= 5
+
+data Item { food: Food, options: List<Text> = [] }
+
+fn Option.method(self) -> Text {
+  (target, food) = (@target.name, @food.name)
+  match @action {
+    :choose_patty => "patty = {food}"
+    :top_with_patty => "ingredients = [next, self.patty]"
+    :leave_out => "ingredients = next.without({target})"
+    :swap => "ingredients = next.replace({target}, {food})"
+    :add_after => "ingredients = next.replace({target}, [{target}, {food}])"
+    :add_before => "ingredients = next.replace({target}, [{food}, {target}])"
+    :double => "ingredients = for x in next \{ if x == {target} \{ [x, x] } else \{ x } }"
+  }
+}
+
+fn menu_of(options: [Option]) -> Menu {
+  var source = "ingredient {Food.all.map(food => food.name).join(", ")}\n"
+  source.add(`dish base { patty = beef  ingredients = [bun, self.patty, onion, bun]  price = $1 }`)
+  for n, option in options { source.add("\nmixin m{n} \{ {option.method()} }") }
+  load(source)
+}
+
+fn model(options: [Option]) -> List<Item> {
+  var patty = Item { food: :beef }
+  for n, option in options {
+    if option.action != :choose_patty { continue }
+    patty = Item { food: option.food, options: if option.food == :beef { [] } else { ["m{n}"] } }
+  }
+
+  var items: List<Item> = [Item { food: :bun }, patty, Item { food: :onion }, Item { food: :bun }]
+  for n, option in options {
+    items = items.flat_map(item => if item.food == option.target {
+      option.apply(item, "m{n}")
+    } else {
+      List.filled(1, item)
+    })
+
+    if option.action == :top_with_patty { items.push(patty.by("m{n}")) }
+  }
+
+  items
+}
+
+fn Item.by(self, name: Text) -> Item { Item { food: @food, options: @options + [name] } }
+
+fn Option.apply(self, item: Item, name: Text) -> List<Item> {
+  added = Item { food: @food }.by(name)
+  match @action {
+    :choose_patty | :top_with_patty => [item]
+    :leave_out => []
+    :swap => [if @food == item.food { item } else { Item { ..item.by(name), food: @food } }]
+    :add_after => [item, added]
+    :add_before => if @food == item.food { [item, added] } else { [added, item] }
+    :double => [item, item.by(name)]
+  }
+}
+
+// Nothing says which of two like neighbors is the new one, so they're taken together.
+fn runs(items: [Item]) -> List<Item> {
+  items.chunks_by(item => item.food).map(run => Item {
+    food: run[0].food,
+    options: Set.of(run.flat_map(item => item.options)).keys().sorted(),
+  })
+}
+
+// Gives each option a food that nothing else brings.
+fn with_own_foods(options: [Option]) -> List<Option> {
+  List.filled_by(options.size, n => Option { ..options[n], food: Food.all[Int(Food.tofu) + n] })
+}
+
+fn check_origins(options: [Option]) {
+  menu = menu_of(options)
+  stack: List<Size> = List.filled_by(menu.layers.size, layer => layer)
+  plate = interpreter.cook(menu, stack)
+  found = find(menu, [0], stack, plate)
+  served = List.filled_by(found.size, at => Item {
+    food: food_named(plate.ingredients[at].name),
+    options: menu.names(found[at]),
+  })
+
+  expect runs(served) == runs(model(options))
+}
+
+test "each served ingredient comes from just the options that put it in" (drawn: Options) {
+  check_origins(with_own_foods(drawn))
+}
+
+test "a copy isn't taken for an earlier option's copy beside it" {
+  double = Option { action: :double, target: :onion, food: :egg }
+  check_origins([double, double, Option { ..double, action: :add_after }])
+}
+
+test "an option that put in an ingredient is named on the line that asks for it" (drawn: Options) {
+  check_lines(drawn)
+  check_lines(with_own_foods(drawn))
+}
+
+fn ticket_of(options: [Option]) -> List<(Text, List<Text>)> {
+  menu = menu_of(options)
+  order = menu.layers.map(layer => layer.name).join(" ")
+  ticket.lines(history_of(menu, order)).map(line => (Text(line.text), menu.names(line.layers)))
+}
+
+test "it's named when the ticket takes its item for a standard one of the same kind" {
+  patty = Option { action: :choose_patty, target: :onion, food: :onion }
+  more = Option { ..patty, action: :add_before }
+  expect ticket_of([patty, more, Option { ..patty, food: :ham }])
+    == [("ADD ham AFTER bun #1", ["m2"]), ("SUB onion FOR beef", ["m0", "m1"])]
+  check_lines([
+    Option { ..more, target: :egg },
+    more,
+    Option { ..patty, food: :egg },
+    Option { ..more, food: :bun },
+  ])
+}
+
+test "they're all named when an option replaces a row of like items with more of the same" {
+  patty = Option { action: :choose_patty, target: :onion, food: :onion }
+  more = Option { ..patty, action: :add_before }
+  check_lines([patty, Option { ..patty, action: :double }, more, Option { ..more, food: :tofu }])
+}
+
+fn check_lines(options: [Option]) {
+  marked = ticket_of(options).map(((text, names)) => with_marks(text, "@" + names.join("@")))
+  var made = follow_ticket(["bun", "beef", "onion", "bun"], marked).map(item => {
+    parts = item.split('@').map(part => Text(part))
+    Item { food: food_named(parts[0]), options: copy parts[1..] }
+  })
+
+  var wanted = model(options)
+  expect made.map(item => item.food) == wanted.map(item => item.food)
+
+  // No line asks for a standard item, even if options swapped it and swapped it back.
+  for at, item in made {
+    if item.options.is_empty() { wanted[at].options = [] }
+  }
+
+  // After `replace(onion, [onion, onion])`, nothing says which onion took which one's place.
+  if options.any(
+    option => option.action is :add_after | :add_before and option.food == option.target
+  ) {
+    made.sort_by(item => Int(item.food))
+    wanted.sort_by(item => Int(item.food))
+  }
+
+  named = runs(made)
+  for at, run in runs(wanted) { expect run.options.all(name => named[at].options.has(name)) }
+}
+
+fn food_named(name: Str) -> Food {
+  Food.from_name(name) else panic("the menu has no other foods")
+}
+
+// Puts a mark on each ingredient that a line asks for, which then shows on the cook's plate.
+fn with_marks(line: Str, mark: Str) -> Text {
+  var marked = Text(line)
+  for ending in [", ", " FOR ", " AFTER ", " FIRST"] {
+    marked = marked.replace(ending, "{mark}{ending}")
+  }
+
+  marked
+}
