@@ -115,23 +115,36 @@ kept. Between them, the new items replace the old ones one for one if there are 
 they all go on the first one's line, and the rest are left out.
 
 ## How sure it is
-Proved, for every menu and order:
-- Two orders that tap the same options print the same report, whatever the sequence. That a clash
-  of options is refused in either sequence is only tested.
+Proved, for every menu and order. The proofs start from what the parser read, and don't show that
+the program never crashes or hangs.
+- Two orders that tap the same options are both refused, or both get the same report, whatever the
+  sequence. The words of a refusal may differ.
+- A menu that loads has every layer that was written, placed as its `extends`, `after` and `before`
+  ask, and linked to just the layers that its `extends`, `with`, `for` and `excludes` name. The
+  search for that order gives up only on rules that really go in a circle, and settles a tie for the
+  layer that it was given first. That it's given the dishes and then the mixins, each in the file's
+  order, is only tested, as is that a sound menu loads.
 - An order's stack has each layer once, in the menu's one order. It has the dish, the options and
   all that they inherit or that the dish comes with, and nothing else.
-- The order that's found for a menu puts each layer after all that have to be beneath it. Turning
-  `extends`, `after` and `before` into those rules is only tested, as are how ties are settled and
-  that a menu is refused only for a real contradiction.
-- The ticket's changes, applied to the standard ingredients, give exactly the wanted ones, and no
-  two of them disagree about an item. If the wanted ones are the standard ones, there are no
-  changes. Their wording, and that they're worked out from the right two lists, are only tested, by
-  a stand-in cook who reads the printed ticket.
+- An order of known names is served just when `for` and `excludes` allow its stack, and both it and
+  its standard dish can be cooked.
+- No method of a layer runs twice in one cooking, however often it's called. A report takes several
+  cookings, to trace its lines. What's served and its price come from one, of the order's whole
+  stack.
+- The ticket's ingredient lines are one for each of a set of changes. Applied to what the standard
+  stack cooks, those changes give exactly what the order's whole stack cooks. No two of them
+  disagree about an item, and the standard ingredients have none. The words for a change and the
+  printing of the lines are only tested, by a stand-in cook who reads the printed ticket.
 - The charges on a bill add up to the price. Printing them is only tested.
 
 Checked on every run: no price is below zero, and no arithmetic overflows.
 
-Only tested: the parser, what expressions compute, that each method of a layer runs at most once in
-a cooking, which ticket line an ingredient goes on, and which layers a line is credited to. On
-generated menus, whole reports are compared with a slow model, and ingredient lines with one that
-follows each item through the options.
+Only tested: the parser, what expressions compute, the Assembly and Instructions as they're printed,
+the `SKIP` and `STEP` lines, which ticket line an ingredient goes on, and which layers a line names.
+Three slow models check those on generated menus:
+- One gives whole reports and refusals, for menus with inherited dishes, `with`, `for`, `excludes`
+  and instructions. The cook follows the `SKIP` and `STEP` lines too. Where they can be read two
+  ways (see NOTES.md), one reading has to give the Instructions.
+- One gives the exact ingredient lines, for options that only define `ingredients`.
+- One follows who put in each ingredient when options override `patty`, and the line that asks for
+  it has to name them. Like ingredients that can't be told apart are checked together.
