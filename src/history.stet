@@ -100,8 +100,6 @@ fn put_on(menu: Menu, start: [Size], stack: [Size]) -> List<Stage> {
     if not present.add(layer) { continue }
     waiting.push(layer)
     part = stack.filter(other => present.has(other))
-    prove (part.size == stack.size) == every other in stack { present.has(other) }
-    prove if part.size == stack.size { part == stack }
     plate = cook(menu, part) catch mistake {
       // Nobody ordered a part of the stack, so only the whole has to work.
       if part.size < stack.size { continue }

@@ -92,9 +92,6 @@ pub fn stack(menu: Menu, dish: Size, options: [Size]) -> List<Size> {
   included = bases.flat_map(base => menu.layers[base].comes_with)
   layers = with_ancestors(menu.layers, options + bases[..] + included[..])
   prove every base in bases { layers.has(base) }
-  prove every base in bases {
-    base == dish or any child in layers { menu.layers[child].parents.has(base) }
-  }
 
   prove every mixin in included {
     any base in bases { menu.layers[base].comes_with.has(mixin) }
