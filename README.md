@@ -141,7 +141,7 @@ Checked on every run: no price is below zero, and no arithmetic overflows.
 
 Only tested: the parser, what expressions compute, the Assembly and Instructions as they're printed,
 the `SKIP` and `STEP` lines, which ticket line an ingredient goes on, and which layers a line names.
-Three slow models check those on generated menus:
+Beside the examples, there are three slow models, on generated menus:
 - One gives whole reports and refusals, for menus with inherited dishes, `with`, `for`, `excludes`
   and instructions. The cook follows the `SKIP` and `STEP` lines too. Where they can be read two
   ways (see NOTES.md), one reading has to give the Instructions.

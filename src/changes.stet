@@ -14,14 +14,7 @@ pub fn between(standard: [Text], wanted: [Text], cuts: [Size]) -> Changes {
 
   claim applied(result, standard) == wanted
 
-  // No two edits give orders about the same item.
-  claim every i in 0..standard.size {
-    every a in result.edits {
-      every b in result.edits {
-        if names(a, standard, i) and names(b, standard, i) { a.becomes == b.becomes }
-      }
-    }
-  }
+  claim agree(result, standard)
 
   // No edit is idle.
   claim every change in result.edits { change.becomes != [change.ingredient] }
@@ -44,6 +37,17 @@ pub fn between(standard: [Text], wanted: [Text], cuts: [Size]) -> Changes {
 // What a cook makes by following the changes.
 pub spec fn applied(changes: Changes, standard: [Text]) -> [Text] {
   changes.first + range_list(0, standard.size).flat_map(i => outcome(changes.edits, standard, i))
+}
+
+// No two edits give different orders about the same item.
+pub spec fn agree(changes: Changes, standard: [Text]) -> Bool {
+  every i in 0..standard.size {
+    every a in changes.edits {
+      every b in changes.edits {
+        if names(a, standard, i) and names(b, standard, i) { a.becomes == b.becomes }
+      }
+    }
+  }
 }
 
 spec fn outcome(edits: [Edit], standard: [Text], i: Int) -> [Text] {

@@ -26,6 +26,7 @@ spec fn leads(written: [Traced], from: Plate, to: Plate) -> Bool {
   standard = from.ingredients.map(item => item.name)
   any needed: Changes {
     changes.applied(needed, standard) == to.ingredients.map(item => item.name)
+      and changes.agree(needed, standard)
       and spells(written, needed, standard)
   }
 }
@@ -40,6 +41,9 @@ spec fn spells(written: [Traced], needed: Changes, standard: [Text]) -> Bool {
 
 fn ingredient_lines(history: History) -> List<Traced> {
   claim leads(result, from: history.standard(), to: history.served())
+  claim if names_of(history.served().ingredients) == names_of(history.standard().ingredients) {
+    result.is_empty()
+  }
 
   standard = names_of(history.standard().ingredients)
   (first, fates) = history.fates()
