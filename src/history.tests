@@ -2,7 +2,7 @@ import ./menu { load }
 import ./orders { history_of }
 
 const source = `
-  ingredient bun, beef, tofu, cheese
+  ingredient bun, beef, tofu, cheese, lettuce
   dish sandwich { ingredients = [bun, self.patty] }
   dish burger extends sandwich { patty = beef  price = $5  instructions = "Grill " + self.patty }
   dish cheeseburger extends burger with cheesy {}
@@ -14,6 +14,9 @@ const source = `
   }
   mixin coupon { price = next - $6 }
   mixin delivery { price = next + $3 }
+  dish open { ingredients = [bun, beef, lettuce]  instructions = ["Toast", "Grill"]  price = $4 }
+  mixin wrap { ingredients = next.without(lettuce).replace(bun, lettuce) }
+  mixin grill_first { instructions = ["Grill", next.without("Grill")] }
   `
 
 fn traced(order: Str, listing: Listing) -> List<Text> {
@@ -34,6 +37,14 @@ test "an item is traced to the layer that added it, and those that swapped it" {
   expect traced("burger meatless double", :ingredients)
     == ["bun: sandwich burger", "tofu: sandwich burger meatless", "tofu: double meatless"]
   expect traced("burger meatless", :instructions) == ["Grill tofu: sandwich burger meatless"]
+}
+
+test "an option isn't credited with an ingredient that it never touched" {
+  expect traced("open wrap", :ingredients) == ["lettuce: open wrap", "beef: open"]
+}
+
+test "an option isn't credited with a step that it never touched" {
+  expect traced("open grill_first", :instructions) == ["Grill: grill_first", "Toast: open"]
 }
 
 test "an option goes beneath a mixin that the dish comes with, if the menu says so" {
