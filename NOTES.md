@@ -42,8 +42,8 @@
   the ticket counts them as one option.
 - A ticket line doesn't name an option for an addition that a later one took away, nor the one that
   took it: doubling the beef and then leaving it out is `NO beef`, by the second option alone.
-- Of two like ingredients side by side, the Assembly may credit either as the new one, since it goes
-  by names. The ticket goes by where the menu called for each.
+- The Assembly, the Instructions and the ticket's ingredient lines tell like items apart by where
+  the menu called for each. Of two copies of one item, either may be credited as the new one.
 - If the ticket takes an option's ingredient for a standard one of the same kind, that option is
   named on every line that asks for that kind.
 - A bill lists the standard dish's layers and then the options', and leaves out any that didn't

@@ -1,6 +1,6 @@
 // Matches up two versions of a list.
 import diff
-import ./value { Ingredient, names_of }
+import ./value { Ingredient, Mention, mentions_of, names_of, texts_of }
 
 // The new list, cut into what comes before all of the old items, and what each of them became.
 // An item that's unchanged became just itself, and one that's gone became nothing.
@@ -13,15 +13,22 @@ pub fn align(before: [Text], after: [Text]) -> Alignment {
   cut(after, choose_cuts(before, after))
 }
 
-// Ingredients that were called for in the same place are matched first, so that a new one isn't
-// taken for its like beside it. Those between them are matched by name.
 pub fn align_ingredients(before: [Ingredient], after: [Ingredient]) -> Alignment {
   claim result.became.size == before.size
   claim result.first + result.became.flat_map(piece => piece) == names_of(after)
 
-  (old_names, new_names) = (names_of(before), names_of(after))
+  align_mentions(mentions_of(before), mentions_of(after))
+}
+
+// Items that were called for in the same place are matched first, so that a new one isn't taken for
+// an old one like it. Those between them are matched by name.
+pub fn align_mentions(before: [Mention], after: [Mention]) -> Alignment {
+  claim result.became.size == before.size
+  claim result.first + result.became.flat_map(piece => piece) == texts_of(after)
+
+  (old_names, new_names) = (texts_of(before), texts_of(after))
   var cuts = List<Size>(), start: Size = 0
-  for change in diff.items(identities(before), identities(after)) {
+  for change in diff.items(before, after) {
     :same(old_position, new_position) = change else continue
     gap = choose_cuts(old_names[cuts.size..old_position], new_names[start..new_position])
     for at in gap { cuts.push(start + at) }
@@ -31,10 +38,6 @@ pub fn align_ingredients(before: [Ingredient], after: [Ingredient]) -> Alignment
 
   for at in choose_cuts(old_names[cuts.size..], new_names[start..]) { cuts.push(start + at) }
   cut(new_names, cuts)
-}
-
-fn identities(ingredients: [Ingredient]) -> List<(Str, Size?)> {
-  ingredients.map(item => (item.name[..], item.at))
 }
 
 // Each cut is where one old item's piece begins.

@@ -1,13 +1,13 @@
 // Traces an order through its layers. The dish is cooked again as each layer is put on, and
 // whatever is different is that layer's doing, even if it only overrode a method that a lower
 // layer calls.
-import ./alignment { align, align_ingredients }
+import ./alignment { align_ingredients, align_mentions }
 import ./interpreter { Plate, cook }
 import ./menu { Menu }
 import ./mistake { Mistake }
 import ./origins { Origin }
 import ./stacking { Selection }
-import ./value { Money, names_of }
+import ./value { Mention, Money, mentions_of, names_of }
 
 // The dish just after these layers were put on. There are several if the dish couldn't be made
 // without them all, as when a base leaves a method for others to define.
@@ -29,9 +29,9 @@ pub data Charge { amount: Money, layers: List<Size> }
 // The two lists on a plate.
 pub type Listing = ingredients | instructions
 
-pub fn Listing.of(self, plate: Plate) -> List<Text> {
+pub fn Listing.of(self, plate: Plate) -> List<Mention> {
   match self {
-    :ingredients => names_of(plate.ingredients)
+    :ingredients => mentions_of(plate.ingredients)
     :instructions => plate.instructions
   }
 }
@@ -117,10 +117,12 @@ pub fn History.served(self) -> read Plate { @stages[@stages.size - 1].plate }
 
 // Returns each item that's served, with the layer that added it and any that swapped it since.
 pub fn History.trace(self, listing: Listing) -> List<Traced> {
-  var lines = List<Traced>()
+  var lines = List<Traced>(), before = List<Mention>()
   for stage in @stages {
-    alignment = align(lines.map(line => line.text), listing.of(stage.plate))
+    after = listing.of(stage.plate)
+    alignment = align_mentions(before, after)
     lines = stage.added(alignment.first) + stage.rewritten(lines, alignment.became)
+    before = after
   }
 
   lines

@@ -2,14 +2,14 @@
 import ./expression { Expression, Link }
 import ./menu { Menu }
 import ./mistake { Mistake }
-import ./value { Ingredient, Misuse, Money, Value, show_money }
+import ./value { Ingredient, Mention, Misuse, Money, Value, show_money }
 
 pub type Price = Money where it >= 0
 
 // What a stack makes. Ingredients are in the order that they're assembled.
 pub data Plate {
   ingredients: List<Ingredient>,
-  instructions: List<Text>,
+  instructions: List<Mention>,
   price: Price,
   calls: List<Call>,  // in the order that they began
 }
@@ -59,7 +59,7 @@ pub fn cook(menu: Menu, stack: [Size]) -> Plate {
   })
 
   instructions = machine.ask("instructions").items().map(item => match item {
-    :text(text) => text
+    :text(step) => step
     else => fail machine.bad_answer("instructions", "can't hold {item.kind()}: {item.source()}")
   })
 
@@ -151,7 +151,7 @@ fn Machine.evaluate(edit self, expression: Expression, edit frame: Frame) -> Val
 
   at = expression.at
   match expression.form {
-    :literal(value) => value
+    :literal(value) => value.called_for(at)
     :name(name) => match frame.variables.last_where(variable => variable.0 == name) {
       some((_, value)) => value
       none => @menu.foods[name].called_for(at)
@@ -193,7 +193,8 @@ fn Machine.evaluate(edit self, expression: Expression, edit frame: Frame) -> Val
 
 fn Machine.follow(edit self, link: Link, left: Value, edit frame: Frame) -> Value {
   match link.action {
-    :operate(operator, right) => operator.apply(left, @evaluate(right, edit frame))
+    :operate(operator, right) =>
+      operator.apply(left, @evaluate(right, edit frame)).called_for(link.at)
     :and_also(right) =>
       :truth(truth(left, link.at) and truth(@evaluate(right, edit frame), right.at))
     :or_else(right) => :truth(truth(left, link.at) or truth(@evaluate(right, edit frame), right.at))

@@ -1,5 +1,5 @@
 import ./menu { load }
-import ./value { names_of }
+import ./value { names_of, texts_of }
 
 // Cooks all of a menu's layers, on top of a plain burger.
 fn cook_all(layers: Str) -> Plate {
@@ -31,8 +31,8 @@ test "self calls the topmost layer, even from the bottom one" {
 
 test "instructions start empty" {
   expect cook_all("").instructions.is_empty()
-  expect cook_all(`mixin a { instructions = [next, "Grill the " + self.patty] }`).instructions
-    == ["Grill the beef"]
+  plate = cook_all(`mixin a { instructions = [next, "Grill the " + self.patty] }`)
+  expect texts_of(plate.instructions) == ["Grill the beef"]
 }
 
 test "loops and choices splice their lists" {
@@ -52,6 +52,16 @@ test "an ingredient equals itself, wherever each was called for" {
       is_same = self.patty == beef and not (self.patty != beef) and self.ingredients == [bun, beef]
       is_other = self.patty == bun or patties == [beef, bun] or patties == [beef]
       price = if self.is_same and not self.is_other { $1 } else { $2 }
+    }
+    `)
+  expect plate.price == 1
+}
+
+test "a text equals itself, wherever each was written" {
+  plate = cook_all(`
+    mixin a {
+      instructions = ["Grill beef", "Grill " + beef, "Wrap"].without("Grill beef")
+      price = if self.instructions == ["Wrap"] and not ("Wrap" != "Wr" + "ap") { $1 } else { $2 }
     }
     `)
   expect plate.price == 1

@@ -6,7 +6,7 @@ import ./interpreter { Plate, cook }
 import ./menu { Menu }
 import ./stacking { Selection, stack }
 import ./history { History, Traced, record }
-import ./value { names_of }
+import ./value { names_of, texts_of }
 
 pub fn lines(history: History) -> List<Traced> { ingredient_lines(history) + step_lines(history) }
 
@@ -70,7 +70,8 @@ fn in_layer_order(layers: [Size]) -> List<Size> { Set.of(layers).keys().sorted()
 
 // A step that's new or has moved is given with its number, and one that's gone is to be skipped.
 fn step_lines(history: History) -> List<Traced> {
-  (standard, served) = (history.standard().instructions, history.served().instructions)
+  standard = texts_of(history.standard().instructions)
+  served = texts_of(history.served().instructions)
   var skipped = List<Text>(), inserted = List<Size>()
   for change in diff.items(standard, served) {
     match change {
@@ -98,8 +99,8 @@ data Effect { layers: List<Size>, steps: Set<Text> }
 fn effects_on_steps(history: History) -> List<Effect> {
   var effects = List<Effect>()
   for at in history.standard_stage + 1..history.stages.size {
-    before = history.stages[at - 1].plate.instructions
-    alignment = align(before, history.stages[at].plate.instructions)
+    before = texts_of(history.stages[at - 1].plate.instructions)
+    alignment = align(before, texts_of(history.stages[at].plate.instructions))
     var steps = Set.of(alignment.first)
     for position, piece in alignment.became { steps.extend(affected(before[position], piece)) }
     if not steps.is_empty() {

@@ -2,7 +2,7 @@
 import scan
 import unicode
 import ./mistake { Mistake }
-import ./value { Money, Value }
+import ./value { Mention, Money, Value }
 
 pub data Token { kind: Kind, at: Size }
 
@@ -64,7 +64,10 @@ pub fn Kind.description(self) -> Text {
 
 fn read_token(edit input: scan.Scanner) -> Kind {
   first = input.peek() else return :end
-  if first == '"' { return :literal(:text(read_text(edit input))) }
+  if first == '"' {
+    return :literal(:text(Mention { text: read_text(edit input) }))
+  }
+
   if first == '$' { return :literal(:money(read_money(edit input))) }
   if first.is_digit() { return :literal(:number(read_number(edit input))) }
   if unicode.is_letter(first) { return read_word(edit input) }

@@ -11,7 +11,7 @@ test "each kind of token is read, and comments are skipped" {
     :literal(:truth(true)),
     :end,
   ]
-  expect kinds(`"a 12\" #1 \\"`) == [:literal(:text(`a 12" #1 \`)), :end]
+  expect kinds(`"a 12\" #1 \\"`) == [:literal(:text(Mention { text: `a 12" #1 \` })), :end]
   expect tokenize(" a  b").map(token => token.at) == [1, 4, 5]
 }
 

@@ -6,19 +6,28 @@ pub type Value =
   | number(Int)
   | money(Money)
   | truth(Bool)
-  | text(Text)
+  | text(Mention)
   | ingredient(Ingredient)
   | list(List<Value>)  // Lists are flat: one that's put in another is spliced into it.
 
-// `at` is where the menu called for it, which lets the ticket tell one cheese from another. A
-// menu's methods can't see that or `taken_from`, so they compare values by `equals` and not by
-// `==`.
+// A text or an ingredient's name. `at` is where the menu called for it, which lets a trace tell one
+// cheese from another.
+pub data Mention { text: Text, at: Size? = none }
+
+pub fn texts_of(mentions: [Mention]) -> List<Text> { mentions.map(mention => mention.text) }
+
+// A menu's methods can't see any `at` or `taken_from`, so they compare values by `equals` and not
+// by `==`.
 pub data Ingredient { name: Text, at: Size? = none, taken_from: Source? = none }
 
 // The nth ingredient in the answer to one of a cooking's calls.
 pub data Source { call: Size, nth: Size }
 
 pub fn names_of(ingredients: [Ingredient]) -> List<Text> { ingredients.map(item => item.name) }
+
+pub fn mentions_of(ingredients: [Ingredient]) -> List<Mention> {
+  ingredients.map(item => Mention { text: item.name, at: item.at })
+}
 
 // An operation that can't be done. The interpreter adds where it was tried.
 pub data Misuse { message: Text }
@@ -60,7 +69,7 @@ pub fn Value.source(self) -> Text {
     :number(number) => "{number}"
     :money(amount) => show_money(amount)
     :truth(truth) => "{truth}"
-    :text(text) => "\"" + text.replace("\\", "\\\\").replace("\"", "\\\"") + "\""
+    :text(mention) => "\"" + mention.text.replace("\\", "\\\\").replace("\"", "\\\"") + "\""
     :ingredient(ingredient) => ingredient.name
     :list(items) => "[" + items.map(item => item.source()).join(", ") + "]"
   }
@@ -87,6 +96,7 @@ pub fn Value.items(take self) -> List<Value> {
 
 pub fn Value.called_for(self, at: Size) -> Value {
   match self {
+    :text(mention) => :text(Mention { ..mention, at })
     :ingredient(ingredient) => :ingredient(Ingredient { ..ingredient, at })
     :list(items) => :list(items.map(item => item.called_for(at)))
     else => self
@@ -110,6 +120,7 @@ pub fn Value.answered_by(take self, call: Size) -> Value {
 
 fn Value.equals(self, other: Value) -> Bool {
   match (self, other) {
+    (:text(a), :text(b)) => a.text == b.text
     (:ingredient(a), :ingredient(b)) => a.name == b.name
     (:list(a), :list(b)) => a.size == b.size and every i in 0..a.size { a[i].equals(b[i]) }
     else => self == other
@@ -122,7 +133,8 @@ pub fn Operator.apply(self, left: Value, right: Value) -> Value {
   match (self, left, right) {
     (:add, :number(a), :number(b)) => :number(in_range(a.checked_add(b)))
     (:add, :money(a), :money(b)) => :money(in_range(a.checked_add(b)))
-    (:add, :text(_), _) | (:add, _, :text(_)) => :text(as_words(left) + as_words(right))
+    (:add, :text(_), _) | (:add, _, :text(_)) =>
+      :text(Mention { text: as_words(left) + as_words(right) })
     (:subtract, :number(a), :number(b)) => :number(in_range(a.checked_sub(b)))
     (:subtract, :money(a), :money(b)) => :money(in_range(a.checked_sub(b)))
     (:multiply, :number(a), :number(b)) => :number(in_range(a.checked_mul(b)))
@@ -156,7 +168,7 @@ fn amounts(left: Value, right: Value) -> (Int, Int)? {
 
 fn as_words(value: Value) -> Text {
   match value {
-    :text(text) => text
+    :text(mention) => mention.text
     :ingredient(ingredient) => spoken(ingredient.name)
     :number(_) | :money(_) | :truth(_) => value.source()
     :list(_) => fail adding_a_list()

@@ -1,3 +1,4 @@
+fn words(text: Str) -> Value { :text(Mention { text }) }
 fn food(name: Str) -> Value { :ingredient(Ingredient { name }) }
 fn foods(names: Str) -> Value { :list(names.words().map(name => food(name))) }
 
@@ -31,10 +32,10 @@ test "no operands make an operator panic" (operator: Operator, left: Value, righ
 }
 
 test "text joins with anything but a list" {
-  expect Operator.add.apply(:text("Grill the "), food("beef_patty"))
-    == :text("Grill the beef patty")
-  expect Operator.add.apply(:money(-0.50), :text(" off")) == :text("-$0.50 off")
-  expect Operator.add.apply(:text("Grill"), foods("beef")) fails adding_a_list()
+  expect Operator.add.apply(words("Grill the "), food("beef_patty"))
+    == words("Grill the beef patty")
+  expect Operator.add.apply(:money(-0.50), words(" off")) == words("-$0.50 off")
+  expect Operator.add.apply(words("Grill"), foods("beef")) fails adding_a_list()
 }
 
 test "a list's methods act on every item that's sought" {
