@@ -28,8 +28,7 @@ pub fn align_mentions(before: [Mention], after: [Mention]) -> Alignment {
 
   (old_names, new_names) = (texts_of(before), texts_of(after))
   var cuts = List<Size>(), start: Size = 0
-  for change in diff.items(before, after) {
-    :same(old_position, new_position) = change else continue
+  for (old_position, new_position) in kept_pairs(before, after) {
     gap = choose_cuts(old_names[cuts.size..old_position], new_names[start..new_position])
     for at in gap { cuts.push(start + at) }
     cuts.push(new_position)
@@ -38,6 +37,31 @@ pub fn align_mentions(before: [Mention], after: [Mention]) -> Alignment {
 
   for at in choose_cuts(old_names[cuts.size..], new_names[start..]) { cuts.push(start + at) }
   cut(new_names, cuts)
+}
+
+// Past this many changes, `diff.items` may overlook an item that has copies.
+const max_exact_changes = 500
+
+// Returns the old and the new position of each item that's kept.
+fn kept_pairs(before: [Mention], after: [Mention]) -> List<(Size, Size)> {
+  changes = diff.items(before, after)
+  pairs = changes.filter_map(change => if change is :same(from, to) { (from, to) } else { none })
+  if changes.size - pairs.size <= max_exact_changes { return pairs }
+  unmoved_pairs(before, after) else pairs
+}
+
+// Pairs up every old item that's still there, or returns none if their sequence has changed.
+fn unmoved_pairs(before: [Mention], after: [Mention]) -> List<(Size, Size)>? {
+  remaining = Set.of(after)
+  var pairs = List<(Size, Size)>(), start: Size = 0
+  for old_position, item in before {
+    if not remaining.has(item) { continue }
+    new_position = start + try after[start..].find(item)
+    pairs.push((old_position, new_position))
+    start = new_position + 1
+  }
+
+  pairs
 }
 
 // Each cut is where one old item's piece begins.

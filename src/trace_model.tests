@@ -115,3 +115,9 @@ test "the Instructions credit an option with just the steps that it put in" (
 ) {
   check_trace(:instructions, dish, options)
 }
+
+test "so do both when an option adds over a thousand copies" {
+  more = Move { action: :add_after, target: 0, food: :bun }
+  option: Option = [more, Move { ..more, action: :double }, Move { ..more, action: :double }]
+  check_trace(each(Listing.all), [:bun, :bun, :bun], [option, option, option])
+}
