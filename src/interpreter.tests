@@ -67,6 +67,15 @@ test "a text equals itself, wherever each was written" {
   expect plate.price == 1
 }
 
+test "one ingredient can be compared with a list" {
+  discount = `mixin a { price = if self.patty == [] { next - $2 } else { next } }`
+  expect cook_all(discount).price == 5
+  expect cook_all(discount + `mixin b { patty = [] }`).price == 3
+
+  surcharge = `mixin a { price = if self.patty != beef { next + $1 } else { next } }`
+  expect cook_all(surcharge + `mixin b { patty = [beef, tofu] }`).price == 6
+}
+
 test "and, or and if only run what they need" {
   plate = cook_all(`
     mixin a {
