@@ -1,5 +1,5 @@
 import ./menu { load }
-import ./value { names_of, texts_of }
+import ./value { ListMethod, Operator, names_of, texts_of }
 
 // Cooks all of a menu's layers, on top of a plain burger.
 fn cook_all(layers: Str) -> Plate {
@@ -74,6 +74,32 @@ test "one ingredient can be compared with a list" {
 
   surcharge = `mixin a { price = if self.patty != beef { next + $1 } else { next } }`
   expect cook_all(surcharge + `mixin b { patty = [beef, tofu] }`).price == 6
+}
+
+// Returns the words that an expression comes to, or none if it's refused.
+fn outcome(expression: Str) -> List<Text>? {
+  mixin = "mixin a \{ instructions = for x in ({expression}) \{ \"\" + x } }"
+  texts_of((cook_all(mixin) catch _ { return none }).instructions)
+}
+
+test "one value does the same as a list of it, wherever a list can go" {
+  one = each("beef", "self.patty", `"Grill"`, "2", "$2", "true")
+  list = each("[]", "[{one}]", "[{one}, {one}]", "[bun]", "patties")
+  var places: List<Text> = ["@", "[@, {list}]", "for y in @ \{ [y, y] }", "for y in {list} \{ @ }"]
+  for operator in Operator.all {
+    places.append(["@ {operator.symbol} {list}", "{list} {operator.symbol} @"])
+  }
+
+  for method in ListMethod.all {
+    rest = ", @".repeat(method.arity - 1)
+    places.append(["@.{method.name}({list}{rest})", "{list}.{method.name}(@{rest})"])
+  }
+
+  expect outcome("[{one}]") is not none
+  for place in places {
+    expect (place, outcome(place.replace("@", one)))
+      == (place, outcome(place.replace("@", "[{one}]")))
+  }
 }
 
 test "and, or and if only run what they need" {
