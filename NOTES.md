@@ -33,6 +33,8 @@
   after c, then a is after c.
 - Money is in dollars and cents. Dividing it rounds to the nearest cent, with halves away from zero.
   Dividing a number rounds toward zero.
+- `==` and `!=` refuse two values of different kinds, unless one is a list. Then the other stands for
+  a list of itself, so `beef == [beef]` is true and `beef == []` is false.
 - `add_before` and `add_after` refuse the order if they find nothing to go beside, so that nobody
   pays for a topping that never arrives. `without` and `replace` just do nothing.
 - A menu is refused if it has an unknown name, or a method that nothing calls, which is usually a

@@ -143,8 +143,8 @@ pub fn Operator.apply(self, left: Value, right: Value) -> Value {
     (:divide, _, :number(0)) => fail Misuse { message: "can't divide by zero" }
     (:divide, :number(a), :number(b)) => :number(in_range(a.checked_div(b)))
     (:divide, :money(a), :number(b)) => :money(in_range(a.mul_div(1, b, :half_up)))
-    (:equal, _, _) if left.kind() == right.kind() => :truth(left.equals(right))
-    (:unequal, _, _) if left.kind() == right.kind() => :truth(not left.equals(right))
+    (:equal, _, _) if are_equal(left, right) is some(is_equal) => :truth(is_equal)
+    (:unequal, _, _) if are_equal(left, right) is some(is_equal) => :truth(not is_equal)
     (:less, _, _) if amounts(left, right) is some((a, b)) => :truth(a < b)
     (:at_most, _, _) if amounts(left, right) is some((a, b)) => :truth(a <= b)
     (:greater, _, _) if amounts(left, right) is some((a, b)) => :truth(a > b)
@@ -156,6 +156,13 @@ pub fn Operator.apply(self, left: Value, right: Value) -> Value {
 
 fn in_range<T>(take result: T?) -> T {
   result else fail Misuse { message: "the result is too large" }
+}
+
+// Returns none if these can't be compared.
+fn are_equal(left: Value, right: Value) -> Bool? {
+  if left.kind() == right.kind() { return left.equals(right) }
+  if left is not :list(_) and right is not :list(_) { return none }
+  Value.list(left.items()).equals(:list(right.items()))
 }
 
 fn amounts(left: Value, right: Value) -> (Int, Int)? {
