@@ -1,6 +1,10 @@
 # Notes
 
 ## Open questions
+- Two orders that need different work can get the same step lines. `SKIP: Flip` doesn't say which of
+  two flips, and `STEP 1: Wrap` doesn't say whether the wrapping has moved or is done twice. Only
+  the Instructions settle it, so a cook with just the ticket can go wrong. Should it say
+  `SKIP #2: Flip` and `MOVE TO STEP 1: Wrap`?
 - An addition is on the line of the item before it, even if it came from `add_before`. So adding
   bacon before the tomato, and then leaving out the onion under it, gives `SUB bacon FOR onion`.
   Saying `NO onion` there would move the bacon to another item's line. Is that preferred?
@@ -8,10 +12,15 @@
   the ticket tells both: `ADD onion AFTER beef` and `NO onion`. Should they cancel out?
 - An option that acts on tofu does nothing until a later one says `patty = tofu`. The ticket names
   both for an ingredient that it adds or swaps in (rule 7). A `NO`, `SKIP` or `STEP` line, the
-  Assembly, the Instructions and the bill name only the later one. Should they name both too?
-- The ticket's steps can be read two ways. `SKIP: Flip` doesn't say which of two flips, and
-  `STEP 3: Toast` doesn't say whether the toasting has moved or is done again. Only the Instructions
-  settle it. Should the ticket have words for those?
+  Assembly, the Instructions and the bill name only the later one, so `meatless` seems to
+  charge for another option's cheese. Likewise the Assembly and the Instructions name only the
+  option that moved an item, and not the one that put it in. Should they name both too?
+- If a coupon takes the price below zero until a later fee is on, the options between them are
+  credited together: `-$3.00 [coupon, no_onion, delivery]`, and the same three on `NO onion`. The
+  dish and the total are right. Should each line name just its own, with a subtotal below zero?
+- A name can hold any letter, but no combining mark, so most Hindi and Thai words are refused, as is
+  an ñ that's typed as two characters. Should they be allowed? Two spellings that look alike would
+  then have to count as one name.
 
 ## What must always hold
 1. The order in which I tap my options never changes my dish or my price.
@@ -37,6 +46,7 @@
   a list of itself, so `beef == [beef]` is true and `beef == []` is false.
 - `add_before` and `add_after` refuse the order if they find nothing to go beside, so that nobody
   pays for a topping that never arrives. `without` and `replace` just do nothing.
+- A comment runs to the next line feed. A carriage return by itself doesn't end it.
 - A menu is refused if it has an unknown name, or a method that nothing calls, which is usually a
   misspelled `price`.
 - An order is refused if its standard dish can't be made, since its ticket would have no base.
@@ -46,6 +56,7 @@
   took it: doubling the beef and then leaving it out is `NO beef`, by the second option alone.
 - The Assembly, the Instructions and the ticket's ingredient lines tell like items apart by where
   the menu called for each. Of two copies of one item, either may be credited as the new one.
+- When two steps change places, the ticket may give either one as the step that moved.
 - If the ticket takes an option's ingredient for a standard one of the same kind, that option is
   named on every line that asks for that kind.
 - A bill lists the standard dish's layers and then the options', and leaves out any that didn't

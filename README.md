@@ -139,12 +139,15 @@ the program never crashes or hangs.
 
 Checked on every run: no price is below zero, and no arithmetic overflows.
 
-Only tested: the parser, what expressions compute, the Assembly and Instructions as they're printed,
-the `SKIP` and `STEP` lines, which ticket line an ingredient goes on, and which layers a line names.
-Beside the examples, there are three slow models, on generated menus:
+Only tested: the parser, what a stack's methods compute and which layer `next` and `self` reach, the
+Assembly and Instructions as they're printed, the `SKIP` and `STEP` lines, which ticket line an
+ingredient goes on, and which layers a line names. Beside the examples, there are four slow models,
+on generated menus:
 - One gives whole reports and refusals, for menus with inherited dishes, `with`, `for`, `excludes`
   and instructions. The cook follows the `SKIP` and `STEP` lines too. Where they can be read two
   ways (see NOTES.md), one reading has to give the Instructions.
+- One follows each line of the Assembly and the Instructions through options that do several things
+  at once. An option has to be named on the lines that it put in, and on none that it left alone.
 - One gives the exact ingredient lines, for options that only define `ingredients`.
 - One follows who put in each ingredient when options override `patty`, and the line that asks for
   it has to name them. Like ingredients that can't be told apart are checked together.
