@@ -12,9 +12,9 @@
   the ticket tells both: `ADD onion AFTER beef` and `NO onion`. Should they cancel out?
 - An option that acts on tofu does nothing until a later one says `patty = tofu`. The ticket names
   both for an ingredient that it adds or swaps in (rule 7). A `NO`, `SKIP` or `STEP` line, the
-  Assembly, the Instructions and the bill name only the later one, so `meatless` seems to
-  charge for another option's cheese. Likewise the Assembly and the Instructions name only the
-  option that moved an item, and not the one that put it in. Should they name both too?
+  Assembly, the Instructions and the bill name only the later one, so `meatless` seems to charge for
+  another option's cheese. Likewise the Assembly and the Instructions name only the option that
+  moved an item, and not the one that put it in. Should they name both too?
 - If a coupon takes the price below zero until a later fee is on, the options between them are
   credited together: `-$3.00 [coupon, no_onion, delivery]`, and the same three on `NO onion`. The
   dish and the total are right. Should each line name just its own, with a subtotal below zero?
@@ -42,8 +42,8 @@
   after c, then a is after c.
 - Money is in dollars and cents. Dividing it rounds to the nearest cent, with halves away from zero.
   Dividing a number rounds toward zero.
-- `==` and `!=` refuse two values of different kinds, unless one is a list. Then the other stands for
-  a list of itself, so `beef == [beef]` is true and `beef == []` is false.
+- `==` and `!=` refuse two values of different kinds, unless one is a list. Then the other stands
+  for a list of itself, so `beef == [beef]` is true and `beef == []` is false.
 - `add_before` and `add_after` refuse the order if they find nothing to go beside, so that nobody
   pays for a topping that never arrives. `without` and `replace` just do nothing.
 - A comment runs to the next line feed. A carriage return by itself doesn't end it.
