@@ -173,3 +173,34 @@ test "an option isn't named for an ingredient that it only passed on" {
   expect ticket("burger meatless patty_topping", deli)
     == ["SUB tofu FOR beef [meatless]", "ADD tofu AFTER onion [meatless patty_topping]"]
 }
+
+const grill = `
+  ingredient bun, beef, onion
+  dish burger {
+    ingredients = [bun, beef, onion, bun]
+    first_side = "Sear"
+    second_side = "Sear"
+    instructions = ["Toast", self.first_side, "Flip", self.second_side, "Rest", "Salt"]
+    price = $6
+  }
+  mixin soft_top { first_side = [] }
+  mixin soft_base { second_side = [] }
+  mixin salt_first { instructions = ["Salt", next.without("Salt")] }
+  mixin salt_twice { instructions = ["Salt", next] }
+  mixin sear_early { second_side = []  instructions = ["Sear", next] }
+  `
+
+test "a line says which of several like steps it means, and names who changed that one" {
+  expect ticket("burger soft_base soft_top", grill)
+    == ["SKIP #1: Sear [soft_top]", "SKIP #2: Sear [soft_base]"]
+  expect ticket("burger sear_early", grill) == ["MOVE #2 TO STEP 1: Sear [sear_early]"]
+  expect ticket("burger sear_early soft_top", grill)
+    == ["SKIP #1: Sear [soft_top]", "MOVE #2 TO STEP 1: Sear [sear_early]"]
+}
+
+test "a step that's moved isn't told as one more" {
+  expect ticket("burger salt_first soft_base", grill)
+    == ["SKIP #2: Sear [soft_base]", "MOVE TO STEP 1: Salt [salt_first]"]
+  expect ticket("burger salt_twice soft_top", grill)
+    == ["SKIP #1: Sear [soft_top]", "STEP 1: Salt [salt_twice]"]
+}
