@@ -47,42 +47,77 @@ fn read_items(items: Str) -> List<Text> {
   })
 }
 
-// Returns every list of steps that these SKIP and STEP lines could mean. There are several if a
-// skipped step is in the standard dish twice, or a standard step may have been moved or repeated.
-pub fn follow_steps(standard: [Text], lines: [Text]) -> List<List<Text>> {
-  var readings: List<List<Text>> = [copy standard], numbered = List<(Int, Text)>()
-  for line in lines {
-    (label, some(step)) = line.cut_text(": ") else panic("the cook can't read: {line}")
-    if label == "SKIP" {
-      readings = without_one(readings, step)
-    } else {
-      number = label.trim_prefix("STEP ").to_int() else panic("the cook can't read: {line}")
-      numbered.push((number, step))
-      readings = Set.of(readings + without_one(readings, step)).keys()
+// `from` is the place of the standard step to strike out, and `number` where to put the words in.
+pub data StepLine { words: Text, from: Int?, number: Int? }
+
+// Returns none unless the line means exactly one thing.
+pub fn read_step(standard: [Text], line: Str) -> StepLine? {
+  (label, rest) = line.cut_text(": ")
+  words = try rest
+  (from, number): (Int?, Int?) = match label.words().list() {
+    ["SKIP"] => (try step_named(standard, words, none), none)
+    ["SKIP", which] => (try step_named(standard, words, which), none)
+    ["STEP", to] => (none, try to.to_int())
+    ["MOVE", "TO", "STEP", to] => (try step_named(standard, words, none), try to.to_int())
+    ["MOVE", which, "TO", "STEP", to] => (try step_named(standard, words, which), try to.to_int())
+    else => return none
+  }
+
+  StepLine { words, from, number }
+}
+
+fn step_named(standard: [Text], words: Str, which: Str?) -> Int? {
+  places = List.filled_by(standard.size, i => i).filter(i => standard[i] == words)
+  if (places.size > 1) != (which is not none) { return none }
+  nth = if which is some(mark) { try (try mark.strip_prefix("#")).to_int() } else { 1 }
+  try places.get(nth - 1)
+}
+
+// Strikes out each skipped or moved step, and then puts in the others at their numbers. Returns
+// none if there's anything to guess, or the lines are out of sequence.
+pub fn follow_steps(standard: [Text], lines: [Text]) -> List<Text>? {
+  var struck = List<Int>(), numbered = List<(Int, Text)>()
+  for text in lines {
+    line = try read_step(standard, text)
+    if line.from is some(from) {
+      if struck.has(from) { return none }
+      struck.push(from)
+    }
+
+    if line.number is some(number) {
+      if numbered.any(earlier => earlier.0 >= number) { return none }
+      numbered.push((number, line.words))
+    } else if not numbered.is_empty() or not struck.is_sorted() {
+      return none
     }
   }
 
-  for (number, step) in numbered {
-    readings.retain(steps => number <= steps.size + 1)
-    for edit steps in readings { steps.insert(number - 1, step) }
+  places = List.filled_by(standard.size, i => i).filter(i => not struck.has(i))
+  var steps = places.map(i => copy standard[i])
+  for (number, words) in numbered {
+    if not 1 <= number <= steps.size + 1 { return none }
+    steps.insert(number - 1, words)
   }
 
-  readings
+  steps
 }
 
-fn without_one(readings: [List<Text>], unwanted: Str) -> List<List<Text>> {
-  var shorter = Set<List<Text>>()
-  for steps in readings {
-    for at, step in steps {
-      if step == unwanted { shorter.add(steps[..at] + steps[at + 1..]) }
-    }
-  }
-
-  shorter.keys()
+test "the cook follows the steps" {
+  expect follow_steps(["a", "b"], ["SKIP: a", "STEP 2: c"]) == ["b", "c"]
+  expect follow_steps(["a", "b"], ["STEP 2: a"]) == ["a", "a", "b"]
+  expect follow_steps(["a", "b"], ["MOVE TO STEP 2: a"]) == ["b", "a"]
+  expect follow_steps(["a", "b", "a"], ["SKIP #2: a"]) == ["a", "b"]
+  expect follow_steps(["a", "b", "a"], ["MOVE #2 TO STEP 1: a"]) == ["a", "a", "b"]
 }
 
-test "the cook follows the steps, and can't skip one that isn't there" {
-  expect follow_steps(["a", "b"], ["SKIP: a", "STEP 2: c"]) == [["b", "c"]]
-  expect follow_steps(["a", "b"], ["STEP 2: a"]) == [["a", "a", "b"], ["b", "a"]]
-  expect follow_steps(["a", "b"], ["SKIP: c"]).is_empty()
+test "the cook won't guess, or skip a step that isn't there" {
+  line = each("SKIP: c", "SKIP: a", "SKIP #3: a", "SKIP #1: b", "MOVE TO STEP 1: a", "STEP 5: c")
+  expect follow_steps(["a", "b", "a"], [line]) is none
+}
+
+test "the cook won't take lines that are out of sequence, or strike a step twice" {
+  expect follow_steps(["a", "b"], ["SKIP: b", "SKIP: a"]) is none
+  expect follow_steps(["a", "b"], ["STEP 1: c", "SKIP: a"]) is none
+  expect follow_steps(["a", "b"], ["STEP 2: c", "STEP 1: c"]) is none
+  expect follow_steps(["a", "b"], ["SKIP: a", "MOVE TO STEP 2: a"]) is none
 }

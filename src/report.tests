@@ -282,7 +282,7 @@ fn Sketch.check_order(self, menu: Menu, dish: Int?, taps: [Int]) {
 
 fn Sketch.check_steps(self, standard: [Layer], layers: [Layer], lines: [List<Text>]) {
   (usual, wanted) = (@model_steps(standard), @model_steps(layers))
-  expect follow_steps(usual, lines.map(line => line[0])).has(wanted)
+  expect follow_steps(usual, lines.map(line => line[0])) == wanted
   expect lines.is_empty() == (wanted == usual)
 
   // These are the steps as each option is put on.
@@ -295,14 +295,20 @@ fn Sketch.check_steps(self, standard: [Layer], layers: [Layer], lines: [List<Tex
     (_, some(step)) = line[0].cut_text(": ") else panic("the cook has read it")
 
     // A step is only skipped as often as it's gone, and not when it has just moved.
-    skips = lines.count(other => other[0] == "SKIP: {step}")
+    alike = lines.filter(other => other[0].ends_with(": {step}"))
+    skips = alike.count(other => other[0].starts_with("SKIP"))
     expect skips == max(times(usual, step) - times(wanted, step), 0)
 
     // The line names each option that added or removed its step, and none that changed no step.
+    // This model can't tell like steps apart, so step_model.tests checks who changed which.
     named = line[1].trim_prefix("[").trim_suffix("]").split_text(", ").list()
+    is_alone = alike.size == 1 and times(usual, step) <= 1
     expect named.all(name => options.any(option => option.name == name))
     for n, option in options {
-      if times(stages[n], step) != times(stages[n + 1], step) { expect named.has(option.name) }
+      if is_alone and times(stages[n], step) != times(stages[n + 1], step) {
+        expect named.has(option.name)
+      }
+
       if stages[n] == stages[n + 1] { expect not named.has(option.name) }
     }
   }
