@@ -1,10 +1,6 @@
 # Notes
 
 ## Open questions
-- Two orders that need different work can get the same step lines. `SKIP: Flip` doesn't say which of
-  two flips, and `STEP 1: Wrap` doesn't say whether the wrapping has moved or is done twice. Only
-  the Instructions settle it, so a cook with just the ticket can go wrong. Should it say
-  `SKIP #2: Flip` and `MOVE TO STEP 1: Wrap`?
 - An addition is on the line of the item before it, even if it came from `add_before`. So adding
   bacon before the tomato, and then leaving out the onion under it, gives `SUB bacon FOR onion`.
   Saying `NO onion` there would move the bacon to another item's line. Is that preferred?
@@ -31,6 +27,8 @@
 5. I get every layer that I picked or that those inherit, and no other.
 6. The lines of my bill add up to my price, and no price is below zero.
 7. An option that added or swapped in an ingredient is named on the ticket line that asks for it.
+8. A cook who follows the ticket's step lines from the standard dish gets exactly my Instructions,
+   with nothing to guess.
 
 ## Other rules
 - The file's order decides between mixins that no rule relates, so moving one can change a dish.
@@ -52,11 +50,16 @@
 - An order is refused if its standard dish can't be made, since its ticket would have no base.
 - If a dish can't be made until a later layer is on, the trace credits those layers together, and
   the ticket counts them as one option.
-- A ticket line doesn't name an option for an addition that a later one took away, nor the one that
-  took it: doubling the beef and then leaving it out is `NO beef`, by the second option alone.
-- The Assembly, the Instructions and the ticket's ingredient lines tell like items apart by where
-  the menu called for each. Of two copies of one item, either may be credited as the new one.
-- When two steps change places, the ticket may give either one as the step that moved.
+- An ingredient line doesn't name an option for an addition that a later one took away, nor the one
+  that took it: doubling the beef and then leaving it out is `NO beef`, by the second option alone.
+- A step line names every option that added, moved or left out a step with its words. But if the
+  standard dish has several such steps, or the ticket several such lines, it names just those that
+  changed its own step.
+- A standard step that one option leaves out and another puts in elsewhere is a `MOVE`, by both.
+- The Assembly, the Instructions and the ticket tell like items apart by where the menu called for
+  each. Of two copies of one item, either may be credited as the new one.
+- When two steps change places, the ticket may give either one as the step that moved. Moving two
+  past a third is told as moving that one, unless another step has its words.
 - If the ticket takes an option's ingredient for a standard one of the same kind, that option is
   named on every line that asks for that kind.
 - A bill lists the standard dish's layers and then the options', and leaves out any that didn't

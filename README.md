@@ -101,8 +101,7 @@ A layer's body is methods, written `name = expression`. The kiosk calls `ingredi
 It has the dish's name, and only what differs from the standard dish: `NO onion`,
 `SUB tofu FOR beef`, `ADD 2x cheese AFTER beef` and `ADD paper FIRST`. What follows NO, FOR or AFTER
 is always an item of the *standard* dish. If that has several, the line says `EACH beef` or
-`beef #2`, though a plain `NO beef` means all of them. `SKIP:` is a standard instruction to leave
-out, and `STEP 3:` one that's new or has moved.
+`beef #2`, though a plain `NO beef` means all of them.
 
 An ingredient line tells what became of its own item as the options were put on, and names the
 options that did it, in layer order. Whatever an option adds goes on the line of the item that it
@@ -113,6 +112,14 @@ its line names both, whichever applies first.
 Where one option rewrites several neighboring items at once, those that are still there count as
 kept. Between them, the new items replace the old ones one for one if there are as many. Otherwise
 they all go on the first one's line, and the rest are left out.
+
+The step lines come after those. `SKIP: Toast` is a standard step to leave out, `STEP 1: Salt` is one
+more step, with that number in the Instructions, and `MOVE TO STEP 1: Salt` is a standard step
+that's done in another place. If the standard dish has several steps with the same words, the line
+says which of them, as in `SKIP #2: Sear` or `MOVE #2 TO STEP 1: Sear`, and names the options that
+changed that one. `SKIP` lines come first, in the standard dish's sequence, and then the rest by
+their numbers. The cook strikes out each skipped or moved step, and then puts in the others at their
+numbers, lowest first.
 
 ## How sure it is
 Proved, for every menu and order. The proofs start from what the parser read, and don't show that
@@ -140,12 +147,12 @@ the program never crashes or hangs.
 Checked on every run: no price is below zero, and no arithmetic overflows.
 
 Only tested: the parser, what a stack's methods compute and which layer `next` and `self` reach, the
-Assembly and Instructions as they're printed, the `SKIP` and `STEP` lines, which ticket line an
-ingredient goes on, and which layers a line names. Beside the examples, there are four slow models,
-on generated menus:
+Assembly and Instructions as they're printed, the step lines, which ticket line an ingredient goes
+on, and which layers a line names. Beside the examples, there are five slow models, on generated
+menus:
 - One gives whole reports and refusals, for menus with inherited dishes, `with`, `for`, `excludes`
-  and instructions. The cook follows the `SKIP` and `STEP` lines too. Where they can be read two
-  ways (see NOTES.md), one reading has to give the Instructions.
+  and instructions. The cook follows the step lines too, and gives up if there's anything to guess.
+- One follows steps that have the same words, and each step line has to name who changed its own.
 - One follows each line of the Assembly and the Instructions through options that do several things
   at once. An option has to be named on the lines that it put in, and on none that it left alone.
 - One gives the exact ingredient lines, for options that only define `ingredients`.

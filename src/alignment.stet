@@ -6,6 +6,18 @@ import ./value { Ingredient, Mention, mentions_of, names_of, texts_of }
 // An item that's unchanged became just itself, and one that's gone became nothing.
 pub data Alignment { first: List<Text>, became: List<List<Text>> }
 
+// Returns the old position of each new item that's kept.
+pub fn Alignment.kept(self, before: [Text]) -> List<Size?> {
+  var sources: List<Size?> = List.filled(@first.size, none)
+  for old_position, piece in @became {
+    for at, text in piece {
+      sources.push(if at == 0 and text == before[old_position] { old_position } else { none })
+    }
+  }
+
+  sources
+}
+
 pub fn align(before: [Text], after: [Text]) -> Alignment {
   claim result.became.size == before.size
   claim result.first + result.became.flat_map(piece => piece) == after

@@ -1,11 +1,11 @@
 // The kitchen ticket, which says only how an order differs from the standard dish.
-import diff
-import ./alignment { align }
 import ./changes { Changes }
 import ./interpreter { Plate, cook }
 import ./menu { Menu }
 import ./stacking { Selection, stack }
 import ./history { History, Traced, record }
+import ./step_history { StepHistory, repeats }
+import ./steps
 import ./value { names_of, texts_of }
 
 pub fn lines(history: History) -> List<Traced> { ingredient_lines(history) + step_lines(history) }
@@ -68,57 +68,63 @@ fn ingredient_lines(history: History) -> List<Traced> {
 
 fn in_layer_order(layers: [Size]) -> List<Size> { Set.of(layers).keys().sorted() }
 
-// A step that's new or has moved is given with its number, and one that's gone is to be skipped.
+// The steps to skip come first, and then those to put in.
 fn step_lines(history: History) -> List<Traced> {
   standard = texts_of(history.standard().instructions)
-  served = texts_of(history.served().instructions)
-  var skipped = List<Text>(), inserted = List<Size>()
-  for change in diff.items(standard, served) {
-    match change {
-      :same(_, _) => {}
-      :removed(position) => skipped.push(standard[position])
-      :added(position) => inserted.push(position)
+  followed = step_history.follow(history)
+  (sources, stays) = followed.sources(standard)
+  needed = steps.between(standard, texts_of(history.served().instructions), sources, stays)
+  blame = Blame(followed, standard, needed)
+
+  var lines = List<Traced>()
+  for at, fate in needed.fates {
+    if fate != :skipped { continue }
+    layers = blame.for_line(standard[at], blame.by_position[at])
+    lines.push(Traced { text: steps.wording_of_skip(standard, at), layers })
+  }
+
+  for step in needed.placed {
+    taken_by = step.moved_from.map(at => copy blame.by_position[at]) else []
+    layers = blame.for_line(step.words, taken_by + followed.served[step.position].options)
+    lines.push(Traced { text: step.wording(standard), layers })
+  }
+
+  lines
+}
+
+// The options that the step lines may name.
+type Blame {
+  by_position: List<List<Size>>,  // who changed each standard step
+  by_words: Map<Text, List<Size>>,  // who changed any step with these words, if one line tells all
+  untold: List<Size>,  // who changed the standard steps that the ticket leaves in their places
+}
+
+fn Blame.new(followed: StepHistory, standard: [Text], needed: steps.Changes) -> Blame {
+  var told = needed.placed.map(step => Text(step.words))
+  for at, fate in needed.fates {
+    if fate == :skipped { told.push(standard[at]) }
+  }
+
+  shared_words = repeats(standard).union(repeats(told))
+  var by_position = List.filled(standard.size, List<Size>()), by_words = Map<Text, List<Size>>()
+  var untold = List<Size>()
+  for step in followed.served + followed.left_out {
+    if not shared_words.has(step.words) {
+      by_words.get_or_insert(step.words, []).extend(step.options)
     }
+
+    at = step.standard else continue
+    by_position[at] = step.options
+    if needed.fates[at] == :kept { untold.extend(step.options) }
   }
 
-  for position in inserted {
-    if skipped.find(served[position]) is some(moved) { _ = skipped.remove(moved) }
-  }
-
-  effects = effects_on_steps(history)
-  skips = skipped.map(step => Traced { text: "SKIP: {step}", layers: blame(effects, step) })
-  skips + inserted.map(position => Traced {
-    text: "STEP {position + 1}: {served[position]}",
-    layers: blame(effects, served[position]),
-  })
+  Blame { by_position, by_words, untold: in_layer_order(untold) }
 }
 
-// The steps that some layers added, removed or moved when they were put on.
-data Effect { layers: List<Size>, steps: Set<Text> }
-
-fn effects_on_steps(history: History) -> List<Effect> {
-  var effects = List<Effect>()
-  for at in history.standard_stage + 1..history.stages.size {
-    before = texts_of(history.stages[at - 1].plate.instructions)
-    alignment = align(before, texts_of(history.stages[at].plate.instructions))
-    var steps = Set.of(alignment.first)
-    for position, piece in alignment.became { steps.extend(affected(before[position], piece)) }
-    if not steps.is_empty() {
-      effects.push(Effect { layers: history.stages[at].layers, steps })
-    }
-  }
-
-  effects
-}
-
-// Returns the steps that come or go when one step becomes these.
-fn affected(step: Text, becomes: [Text]) -> List<Text> {
-  if becomes.first() == step { copy becomes[1..] } else { [step] + becomes }
-}
-
-fn blame(effects: [Effect], step: Text) -> List<Size> {
-  layers = effects.flat_map(effect => if effect.steps.has(step) { effect.layers } else { [] })
-
+// `own` are the options that changed the line's own step.
+fn Blame.for_line(self, words: Str, own: [Size]) -> List<Size> {
   // Moving a and b past c can be told as moving c, which no layer touched.
-  if layers.is_empty() { effects.flat_map(effect => effect.layers) } else { layers }
+  var layers = if own.is_empty() { copy @untold } else { copy own }
+  if @by_words.get(words) is some(options) { layers.extend(options) }
+  in_layer_order(layers)
 }

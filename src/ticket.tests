@@ -110,7 +110,7 @@ test "neighbors that one option rewrites are paired up, or else all go to the fi
 
 test "steps that are new or have moved are on the ticket" {
   expect ticket("burger well_done") == ["STEP 3: Grill again [well_done]"]
-  expect ticket("burger toast_last") == ["STEP 3: Toast [toast_last]"]
+  expect ticket("burger toast_last") == ["MOVE TO STEP 3: Toast [toast_last]"]
 }
 
 test "a line has a layer to blame even when options only shuffle the dish" {
@@ -188,6 +188,10 @@ const grill = `
   mixin salt_first { instructions = ["Salt", next.without("Salt")] }
   mixin salt_twice { instructions = ["Salt", next] }
   mixin sear_early { second_side = []  instructions = ["Sear", next] }
+  mixin flip_last { instructions = [next.without("Flip"), "Flip"] }
+  mixin rest_last { instructions = [next.without("Rest"), "Rest"] }
+  mixin salt_late { instructions = [next.without("Salt"), "Salt"] }
+  mixin no_sear { instructions = next.without("Sear") }
   `
 
 test "a line says which of several like steps it means, and names who changed that one" {
@@ -203,4 +207,27 @@ test "a step that's moved isn't told as one more" {
     == ["SKIP #2: Sear [soft_base]", "MOVE TO STEP 1: Salt [salt_first]"]
   expect ticket("burger salt_twice soft_top", grill)
     == ["SKIP #1: Sear [soft_top]", "STEP 1: Salt [salt_twice]"]
+}
+
+test "a like step that no option touched is never the one that's skipped" {
+  expect ticket("burger soft_top flip_last", grill)
+    == ["SKIP #1: Sear [soft_top]", "MOVE TO STEP 5: Flip [flip_last]"]
+}
+
+test "a step that's moved and then left out names both options" {
+  expect ticket("burger sear_early no_sear", grill)
+    == ["SKIP #1: Sear [no_sear]", "SKIP #2: Sear [sear_early no_sear]"]
+}
+
+test "a step that's moved and moved back has no line" {
+  expect ticket("burger salt_first salt_late", grill).is_empty()
+  expect ticket("burger salt_first salt_late soft_base", grill) == ["SKIP #2: Sear [soft_base]"]
+}
+
+test "moving two steps past a third is told as moving that one" {
+  expect ticket("burger no_sear flip_last rest_last", grill) == [
+    "SKIP #1: Sear [no_sear]",
+    "SKIP #2: Sear [no_sear]",
+    "MOVE TO STEP 2: Salt [flip_last rest_last]",
+  ]
 }
