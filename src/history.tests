@@ -19,8 +19,20 @@ const source = `
   mixin grill_first { instructions = ["Grill", next.without("Grill")] }
   `
 
-fn traced(order: Str, listing: Listing) -> List<Text> {
-  menu = load(source)
+const cafe = `
+  ingredient bun, beef, tofu, cheese, onion
+  dish burger { patty = beef  ingredients = [bun, self.patty, onion, bun]  price = $6 }
+  mixin tofu_melt { ingredients = next.replace(tofu, [tofu, cheese]) }
+  mixin meatless { patty = tofu }
+  mixin extra_patty { ingredients = next.add_after(onion, self.patty)  price = next + $2 }
+  mixin cheesy { ingredients = next.add_after(onion, cheese)  price = next + $1 }
+  mixin cheese_first {
+    ingredients = [for x in next { if x == cheese { x } else { [] } }, next.without(cheese)]
+  }
+  `
+
+fn traced(order: Str, listing: Listing, menu_source: Str = source) -> List<Text> {
+  menu = load(menu_source)
   history_of(menu, order)
     .trace(listing)
     .map(line => "{line.text}: {menu.names(line.layers).join(" ")}")
@@ -45,6 +57,27 @@ test "an option isn't credited with an ingredient that it never touched" {
 
 test "an option isn't credited with a step that it never touched" {
   expect traced("open grill_first", :instructions) == ["Grill: grill_first", "Toast: open"]
+}
+
+test "an option is named for its ingredient even if that waits for a later override" {
+  expect traced("burger meatless tofu_melt", :ingredients, cafe) == [
+    "bun: burger",
+    "tofu: burger meatless",
+    "cheese: tofu_melt meatless",
+    "onion: burger",
+    "bun: burger",
+  ]
+}
+
+test "an option is named for an ingredient that a later one moves, or asks it for" {
+  expect traced("burger cheese_first cheesy extra_patty meatless", :ingredients, cafe) == [
+    "cheese: cheesy cheese_first",
+    "bun: burger",
+    "tofu: burger meatless",
+    "onion: burger",
+    "tofu: meatless extra_patty",
+    "bun: burger",
+  ]
 }
 
 test "an option goes beneath a mixin that the dish comes with, if the menu says so" {
