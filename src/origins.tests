@@ -1,6 +1,7 @@
 // Checks who is named for each ingredient, on generated orders whose options may override `patty`.
 // The model is told what each option does, and calls none of the program's code.
 import ./cook { follow_ticket }
+import ./history { History }
 import ./menu { load }
 import ./orders { history_of }
 import ./ticket
@@ -107,10 +108,13 @@ test "an option that put in an ingredient is named on the line that asks for it"
   check_lines(with_own_foods(drawn))
 }
 
+fn with_every_option(menu: Menu) -> History {
+  history_of(menu, menu.layers.map(layer => layer.name).join(" "))
+}
+
 fn ticket_of(options: [Option]) -> List<(Text, List<Text>)> {
   menu = menu_of(options)
-  order = menu.layers.map(layer => layer.name).join(" ")
-  ticket.lines(history_of(menu, order)).map(line => (Text(line.text), menu.names(line.layers)))
+  ticket.lines(with_every_option(menu)).map(line => (Text(line.text), menu.names(line.layers)))
 }
 
 test "it's named when the ticket takes its item for a standard one of the same kind" {
@@ -147,17 +151,65 @@ fn check_lines(options: [Option]) {
     if item.options.is_empty() { wanted[at].options = [] }
   }
 
+  check_named(options, made, wanted)
+}
+
+fn check_named(options: [Option], take made: List<Item>, take wanted: List<Item>) {
   // After `replace(onion, [onion, onion])`, nothing says which onion took which one's place.
   if options.any(
     option => option.action is :add_after | :add_before and option.food == option.target
   ) {
-    made.sort_by(item => Int(item.food))
-    wanted.sort_by(item => Int(item.food))
+    made.sort_by(food_number)
+    wanted.sort_by(food_number)
   }
 
   named = runs(made)
   for at, run in runs(wanted) { expect run.options.all(name => named[at].options.has(name)) }
 }
+
+fn check_assembly(options: [Option]) {
+  menu = menu_of(options)
+  history = with_every_option(menu)
+  lines = history.trace(:ingredients)
+  made = lines.map(line => Item { food: food_named(line.text), options: menu.names(line.layers) })
+  wanted = model(options)
+  if options.any(option => option.action == :double) {
+    // Either copy may be credited as the new one, and a later option may part them.
+    check_named(options, made.sorted_by(food_number), wanted.sorted_by(food_number))
+  } else {
+    check_named(options, made, wanted)
+  }
+
+  // Each line has all that the ticket credits with its item, once each and in layer order.
+  (first, fates) = history.fates()
+  for at, item in first + fates.flat_map(fate => fate.items) {
+    expect item.layers.all(layer => lines[at].layers.has(layer))
+    expect lines[at].layers == Set.of(lines[at].layers).keys().sorted()
+  }
+}
+
+test "an option that put in an ingredient is named on its Assembly line" (drawn: Options) {
+  check_assembly(drawn)
+  check_assembly(with_own_foods(drawn))
+}
+
+test "the Assembly names no option for an ingredient that it didn't put in" (drawn: Options) {
+  options = with_own_foods(drawn).filter(option => option.action != :choose_patty)
+  menu = menu_of(options)
+  lines = with_every_option(menu).trace(:ingredients)
+  wanted = model(options)
+  expect lines.count(line => line.layers == [0]) == wanted.count(item => item.options.is_empty())
+
+  // Copies can't be told apart, so each kind of food is taken together.
+  made = lines.map(line => Item {
+    food: food_named(line.text),
+    options: menu.names(line.layers.filter(layer => layer != 0)),
+  })
+
+  expect runs(made.sorted_by(food_number)) == runs(wanted.sorted_by(food_number))
+}
+
+fn food_number(item: Item) -> Int { Int(item.food) }
 
 fn food_named(name: Str) -> Food {
   Food.from_name(name) else panic("the menu has no other foods")
