@@ -11,7 +11,8 @@ type Action = choose_patty | top_with_patty | leave_out | swap | add_after | add
 data Option { action: Action, target: Food, food: Food }
 type Options = List<Option> where it.size <= 5
 
-data Item { food: Food, options: List<Text> = [] }
+// `was` is the standard food that it started as, if it's been swapped.
+data Item { food: Food, options: List<Text> = [], was: Food? = none }
 
 fn Option.method(self) -> Text {
   (target, food) = (@target.name, @food.name)
@@ -61,7 +62,8 @@ fn Option.apply(self, item: Item, name: Text) -> List<Item> {
   match @action {
     :choose_patty | :top_with_patty => [item]
     :leave_out => []
-    :swap => [if @food == item.food { item } else { Item { ..item.by(name), food: @food } }]
+    :swap if @food == item.food => [item]
+    :swap => [Item { ..item.by(name), food: @food, was: item.was else item.food }]
     :add_after => [item, added]
     :add_before => if @food == item.food { [item, added] } else { [added, item] }
     :double => [item, item.by(name)]
@@ -136,6 +138,17 @@ test "they're all named when an option replaces a row of like items with more of
   check_lines([patty, Option { ..patty, action: :double }, more, Option { ..more, food: :tofu }])
 }
 
+test "no line asks for an item that's swapped back, in a row of others like it" {
+  swap = Option { action: :swap, target: :onion, food: :bun }
+  more = Option { action: :add_before, target: :bun, food: :bun }
+  check_lines([
+    swap,
+    more,
+    Option { ..more, action: :choose_patty },
+    Option { ..more, action: :swap, food: :onion },
+  ])
+}
+
 fn check_lines(options: [Option]) {
   marked = ticket_of(options).map(((text, names)) => with_marks(text, "@" + names.join("@")))
   var made = follow_ticket(["bun", "beef", "onion", "bun"], marked).map(item => {
@@ -148,17 +161,27 @@ fn check_lines(options: [Option]) {
 
   // No line asks for a standard item, even if options swapped it and swapped it back.
   for at, item in made {
-    if item.options.is_empty() { wanted[at].options = [] }
+    if not item.options.is_empty() { continue }
+    wanted[at].options = []
+
+    // In a row of like items, the one that was swapped back may be elsewhere in the row.
+    for edit other in wanted {
+      if mixes_like_items(options) and other.food == item.food and other.was == item.food {
+        other.options = []
+      }
+    }
   }
 
   check_named(options, made, wanted)
 }
 
+// After `replace(onion, [onion, onion])`, nothing says which onion took which one's place.
+fn mixes_like_items(options: [Option]) -> Bool {
+  options.any(option => option.action is :add_after | :add_before and option.food == option.target)
+}
+
 fn check_named(options: [Option], take made: List<Item>, take wanted: List<Item>) {
-  // After `replace(onion, [onion, onion])`, nothing says which onion took which one's place.
-  if options.any(
-    option => option.action is :add_after | :add_before and option.food == option.target
-  ) {
+  if mixes_like_items(options) {
     made.sort_by(food_number)
     wanted.sort_by(food_number)
   }
