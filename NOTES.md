@@ -6,11 +6,6 @@
   Saying `NO onion` there would move the bacon to another item's line. Is that preferred?
 - If one option leaves out the onion and another puts one back, in an order that has other changes,
   the ticket tells both: `ADD onion AFTER beef` and `NO onion`. Should they cancel out?
-- An option that acts on tofu does nothing until a later one says `patty = tofu`. The ticket names
-  both for an ingredient that it adds or swaps in (rule 7). A `NO`, `SKIP` or `STEP` line, the
-  Assembly, the Instructions and the bill name only the later one, so `meatless` seems to charge for
-  another option's cheese. Likewise the Assembly and the Instructions name only the option that
-  moved an item, and not the one that put it in. Should they name both too?
 - If a coupon takes the price below zero until a later fee is on, the options between them are
   credited together: `-$3.00 [coupon, no_onion, delivery]`, and the same three on `NO onion`. The
   dish and the total are right. Should each line name just its own, with a subtotal below zero?
@@ -26,7 +21,8 @@
    others. A menu whose rules contradict each other is refused.
 5. I get every layer that I picked or that those inherit, and no other.
 6. The lines of my bill add up to my price, and no price is below zero.
-7. An option that added or swapped in an ingredient is named on the ticket line that asks for it.
+7. An option that added or swapped in an ingredient is named on the ticket line that asks for it,
+   and on that ingredient's Assembly line.
 8. A cook who follows the ticket's step lines from the standard dish gets exactly my Instructions,
    with nothing to guess.
 
@@ -61,7 +57,11 @@
 - When two steps change places, the ticket may give either one as the step that moved. Moving two
   past a third is told as moving that one, unless another step has its words.
 - If the ticket takes an option's ingredient for a standard one of the same kind, that option is
-  named on every line that asks for that kind.
+  named on every line that asks for that kind, and on those items' Assembly lines too.
+- On an Assembly line, the standard dish's layers come before the options, even an option that
+  applies beneath one of them.
+- Where an option acts only through a later override, `NO` lines, step lines, the Instructions and
+  the bill name the later one. The Instructions name just the option that moved a step.
 - A bill lists the standard dish's layers and then the options', and leaves out any that didn't
   change the price.
 - A sample order that's refused doesn't stop the others.

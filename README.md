@@ -46,7 +46,7 @@ Assembly
   1  bun     [burger]
   2  tofu    [burger, meatless]
   3  cheese  [cheesy]
-  4  tofu    [double]
+  4  tofu    [meatless, double]
   5  cheese  [cheesy]
   6  bun     [burger]
 
@@ -64,7 +64,9 @@ Ticket
   SUB tofu, cheese, tofu, cheese FOR beef  [meatless, double, cheesy]
 ```
 `Layers` runs from the first to apply, at the bottom, to the last. To trace a line, the dish is
-cooked again as each layer is put on, and what's different is credited to that layer.
+cooked again as each layer is put on, and what's different is credited to that layer. An Assembly
+line also names every option that the ticket credits with putting its ingredient in, even one that
+did nothing until a later option was on. The options come once each, in layer order.
 
 ## The language
 A file has `ingredient a, b`, `group name = a, b`, `dish`, `mixin` and `order dish with a, b`, in
@@ -157,4 +159,5 @@ menus:
   at once. An option has to be named on the lines that it put in, and on none that it left alone.
 - One gives the exact ingredient lines, for options that only define `ingredients`.
 - One follows who put in each ingredient when options override `patty`, and the line that asks for
-  it has to name them. Like ingredients that can't be told apart are checked together.
+  it and its Assembly line have to name them. Like ingredients that can't be told apart are checked
+  together.

@@ -115,7 +115,8 @@ fn put_on(menu: Menu, start: [Size], stack: [Size]) -> List<Stage> {
 pub fn History.standard(self) -> read Plate { @stages[@standard_stage].plate }
 pub fn History.served(self) -> read Plate { @stages[@stages.size - 1].plate }
 
-// Returns each item that's served, with the layer that added it and any that swapped it since.
+// Returns each item that's served, with the layer that added it and any that swapped it since. An
+// ingredient also has the options that put it in without its showing at their own stage.
 pub fn History.trace(self, listing: Listing) -> List<Traced> {
   var lines = List<Traced>(), before = List<Mention>()
   for stage in @stages {
@@ -125,8 +126,24 @@ pub fn History.trace(self, listing: Listing) -> List<Traced> {
     before = after
   }
 
+  if listing == :ingredients { @name_origins(edit lines) }
   lines
 }
+
+// The standard dish's layers stay first on each line, and the options follow in layer order.
+fn History.name_origins(self, edit lines: List<Traced>) {
+  standard = Set.of(@stages[..=@standard_stage].flat_map(stage => stage.layers))
+  is_changed = lines.map(line => line.layers.any(layer => not standard.has(layer)))
+  credits = origins.of_all(@served(), @origins, is_changed)
+  for at, found in credits {
+    if found.is_empty() { continue }
+    options = lines[at].layers.filter(layer => not standard.has(layer)) + found
+    lines[at].layers.retain(layer => standard.has(layer))
+    lines[at].layers.append(in_layer_order(options))
+  }
+}
+
+pub fn in_layer_order(layers: [Size]) -> List<Size> { Set.of(layers).keys().sorted() }
 
 fn Stage.added(self, texts: [Text]) -> List<Traced> {
   texts.map(text => Traced { text, layers: @layers })

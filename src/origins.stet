@@ -4,7 +4,7 @@
 import ./alignment { align_ingredients }
 import ./interpreter { Call, Plate }
 import ./menu { Menu }
-import ./value { Ingredient, Value }
+import ./value { Ingredient, Source, Value }
 
 // The options that added one ingredient, or swapped it in.
 pub type Origin = List<Size>
@@ -135,4 +135,42 @@ pub fn of_changed(served: [Ingredient], found: [Origin], is_changed: [Bool]) -> 
   }
 
   credits
+}
+
+// Returns those, and also the origins of the items that the ticket takes for standard ones.
+pub fn of_all(served: Plate, found: [Origin], is_changed: [Bool]) -> List<Origin> {
+  var credits = of_changed(served.ingredients, found, is_changed)
+  if every at in 0..found.size { is_changed[at] or found[at].is_empty() } { return credits }
+
+  // If the ticket asks for an item in place of its copy, the copy stands for the original. So it
+  // only keeps the options that both came from.
+  originals = originals_of(served)
+  var in_common = Map<Source, Origin>()
+  for at, original in originals {
+    if not is_changed[at] { continue }
+    in_common.get_or_insert(original, found[at]).retain(option => found[at].has(option))
+  }
+
+  for at, original in originals {
+    if is_changed[at] { continue }
+    credits[at] = found[at]
+    if in_common.get(original) is some(kept) { credits[at].retain(option => kept.has(option)) }
+  }
+
+  credits
+}
+
+// Returns where each served ingredient was first in an answer. That's the same for its copies.
+fn originals_of(served: Plate) -> List<Source> {
+  calls = ingredient_calls(served)
+  var originals = List.filled(calls.size, List<Source>())
+  for call in in_order_of_return(calls) {
+    answer = ingredients_in(calls[call].answer())
+    originals[call] = List.filled_by(answer.size, nth => match answer[nth].taken_from {
+      some(source) => originals[source.call][source.nth]
+      none => Source { call, nth }
+    })
+  }
+
+  originals[0]
 }

@@ -216,6 +216,16 @@ test "an option that put in an ingredient is named on its Assembly line" (drawn:
   check_assembly(with_own_foods(drawn))
 }
 
+test "it's named there when the ticket takes its item for a standard one of the same kind" {
+  patty = Option { action: :choose_patty, target: :onion, food: :onion }
+  check_assembly([Option { ..patty, action: :add_after, food: :tofu }, patty])
+}
+
+test "it's named there when it swaps back what a later option overrides" {
+  swap_back = Option { action: :swap, target: :tofu, food: :beef }
+  check_assembly([swap_back, Option { ..swap_back, action: :choose_patty, food: :tofu }])
+}
+
 test "the Assembly names no option for an ingredient that it didn't put in" (drawn: Options) {
   options = with_own_foods(drawn).filter(option => option.action != :choose_patty)
   menu = menu_of(options)

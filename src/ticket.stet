@@ -3,7 +3,7 @@ import ./changes { Changes }
 import ./interpreter { Plate, cook }
 import ./menu { Menu }
 import ./stacking { Selection, stack }
-import ./history { History, Traced, record }
+import ./history { History, Traced, in_layer_order, record }
 import ./step_history { StepHistory, repeats }
 import ./steps
 import ./value { names_of, texts_of }
@@ -65,8 +65,6 @@ fn ingredient_lines(history: History) -> List<Traced> {
 
   lines
 }
-
-fn in_layer_order(layers: [Size]) -> List<Size> { Set.of(layers).keys().sorted() }
 
 // The steps to skip come first, and then those to put in.
 fn step_lines(history: History) -> List<Traced> {

@@ -57,7 +57,7 @@ fn Action.apply(self, items: [Item], target: Str, food: Str) -> List<Item> {
   result
 }
 
-fn check_credits(before: [Traced], after: [Traced], items: [Item], option: Size) {
+fn check_credits(listing: Listing, before: [Traced], after: [Traced], items: [Item], option: Size) {
   expect after.map(line => line.text) == items.map(item => item.food)
 
   gone = List
@@ -70,10 +70,17 @@ fn check_credits(before: [Traced], after: [Traced], items: [Item], option: Size)
       // Nothing says which of two copies is the new one.
       if not item.is_doubled { expect layers == before[earlier].layers }
     } else {
+      // The Assembly adds whom the ticket credits, which may take this for another item like it.
+      kin = gone + before.filter(line => line.text == item.food)
+      is_shared = listing == :ingredients
+        and (layers.has(option) or gone.any(line => line.text == item.food))
+        and layers.all(layer => layer == option or kin.any(line => line.layers.has(layer)))
+
       // It's new, or it's swapped for a line that's gone, or it counts as one that's put back.
       expect layers == [option]
         or gone.any(line => layers == line.layers + [option])
         or gone.any(line => layers == line.layers and line.text == item.food)
+        or is_shared
     }
   }
 }
@@ -97,7 +104,7 @@ fn check_trace(listing: Listing, dish: [Food], options: [Option]) {
     source.add("mixin m{number} \{ {listing.name} = {body} }\n")
     order.add(" m{number}")
     traced = history_of(load(source), order).trace(listing)
-    check_credits(lines, traced, items, option: number + 2)
+    check_credits(listing, lines, traced, items, option: number + 2)
     lines = traced
   }
 }
