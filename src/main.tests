@@ -209,3 +209,32 @@ test "output that's lost exits with 3" with scenarios {
     expect process.wait_for_exit(1m) == 3
   })
 }
+
+const coupons = `
+  ingredient bun, beef, onion
+  dish burger { ingredients = [bun, beef, onion, bun]  price = $6 }
+  mixin coupon { price = next - $8 }
+  mixin no_onion { ingredients = next.without(onion) }
+  mixin delivery { price = next + $5 }
+  `
+
+test "a coupon isn't blamed for what others did while the subtotal was below zero" with scenarios {
+  with_tool(() => {
+    write_file("cafe", coupons)
+    expect run_command("cafe burger delivery no_onion coupon").stdout.ends_with("""
+      Price
+         $6.00  [burger]
+        -$8.00  [coupon]
+        +$5.00  [delivery]
+         $3.00  total
+
+      Ticket
+        BURGER
+        NO onion  [no_onion]
+
+      """)
+    expect run_command("cafe burger coupon no_onion") == refused(
+      "cafe:3:24: can't make burger with coupon, no_onion: `price` is below zero: -$2.00\n"
+    )
+  })
+}
