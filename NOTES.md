@@ -6,9 +6,6 @@
   Saying `NO onion` there would move the bacon to another item's line. Is that preferred?
 - If one option leaves out the onion and another puts one back, in an order that has other changes,
   the ticket tells both: `ADD onion AFTER beef` and `NO onion`. Should they cancel out?
-- If a coupon takes the price below zero until a later fee is on, the options between them are
-  credited together: `-$3.00 [coupon, no_onion, delivery]`, and the same three on `NO onion`. The
-  dish and the total are right. Should each line name just its own, with a subtotal below zero?
 - A name can hold any letter, but no combining mark, so most Hindi and Thai words are refused, as is
   an ñ that's typed as two characters. Should they be allowed? Two spellings that look alike would
   then have to count as one name.
@@ -20,7 +17,7 @@
 4. Layers apply in the order that the menu asks for, and picking one more option never swaps two
    others. A menu whose rules contradict each other is refused.
 5. I get every layer that I picked or that those inherit, and no other.
-6. The lines of my bill add up to my price, and no price is below zero.
+6. The lines of my bill add up to my price, and I'm never charged less than nothing.
 7. An option that added or swapped in an ingredient is named on the ticket line that asks for it,
    and on that ingredient's Assembly line.
 8. A cook who follows the ticket's step lines from the standard dish gets exactly my Instructions,
@@ -45,7 +42,8 @@
   misspelled `price`.
 - An order is refused if its standard dish can't be made, since its ticket would have no base.
 - If a dish can't be made until a later layer is on, the trace credits those layers together, and
-  the ticket counts them as one option.
+  the ticket counts them as one option. A subtotal below zero is no reason to: only the order's own
+  price and its standard dish's are refused for that.
 - An ingredient line doesn't name an option for an addition that a later one took away, nor the one
   that took it: doubling the beef and then leaving it out is `NO beef`, by the second option alone.
 - A step line names every option that added, moved or left out a step with its words. But if the

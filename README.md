@@ -145,15 +145,18 @@ the program never crashes or hangs.
   disagree about an item, and the standard ingredients have none. The words for a change and the
   printing of the lines are only tested, by a stand-in cook who reads the printed ticket.
 - The charges on a bill add up to the price. Printing them is only tested.
+- Neither the price of an order that's served nor its standard dish's is below zero.
 
-Checked on every run: no price is below zero, and no arithmetic overflows.
+Checked on every run: no arithmetic overflows.
 
 Only tested: the parser, what a stack's methods compute and which layer `next` and `self` reach, the
 Assembly and Instructions as they're printed, the step lines, which ticket line an ingredient goes
-on, and which layers a line names. Beside the examples, there are five slow models, on generated
+on, and which layers a line names. Beside the examples, there are six slow models, on generated
 menus:
 - One gives whole reports and refusals, for menus with inherited dishes, `with`, `for`, `excludes`
   and instructions. The cook follows the step lines too, and gives up if there's anything to guess.
+- One gives the bill when discounts take a subtotal below zero, and nothing else in the report may
+  depend on prices.
 - One follows steps that have the same words, and each step line has to name who changed its own.
 - One follows each line of the Assembly and the Instructions through options that do several things
   at once. An option has to be named on the lines that it put in, and on none that it left alone.

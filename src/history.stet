@@ -24,7 +24,9 @@ pub type History {
 
 // A line of output, with the layers that it came from.
 pub data Traced { text: Text, layers: List<Size> }
-pub data Charge { amount: Money, layers: List<Size> }
+
+// The step from a subtotal below zero to one above it may be more than Money holds.
+pub data Charge { cents: i128, layers: List<Size> }
 
 // The two lists on a plate.
 pub type Listing = ingredients | instructions
@@ -46,6 +48,9 @@ pub fn record(menu: Menu, selection: Selection) -> History {
   }
 
   claim if succeeds { identical(result.standard(), cook(menu, plain)) }
+
+  // Nobody is charged less than nothing, whatever the subtotals were.
+  claim if succeeds { result.served().price >= 0 and result.standard().price >= 0 }
 
   // An order is served just when the menu allows it, and both of those can be cooked.
   claim succeeds
@@ -100,9 +105,10 @@ fn put_on(menu: Menu, start: [Size], stack: [Size]) -> List<Stage> {
     if not present.add(layer) { continue }
     waiting.push(layer)
     part = stack.filter(other => present.has(other))
-    plate = cook(menu, part) catch mistake {
+    is_part = part.size < stack.size
+    plate = cook(menu, part, is_part) catch mistake {
       // Nobody ordered a part of the stack, so only the whole has to work.
-      if part.size < stack.size { continue }
+      if is_part { continue }
       fail mistake
     }
 
@@ -223,14 +229,17 @@ fn History.credit_origins(self, edit first: List<Traced>, edit fates: List<Fate>
 
 // Returns what each layer did to the price, leaving out those that did nothing.
 pub fn History.bill(self) -> List<Charge> {
-  claim result.sum(charge => charge.amount) == @served().price
+  claim result.sum(charge => charge.cents) == @served().price.units
 
   var charges = List<Charge>(), total: Money = 0
   for stage in @stages {
-    invariant charges.sum(charge => charge.amount) == total
+    invariant charges.sum(charge => charge.cents) == total.units
 
     if stage.plate.price != total {
-      charges.push(Charge { amount: stage.plate.price - total, layers: stage.layers })
+      charges.push(Charge {
+        cents: i128(stage.plate.price.units) - total.units,
+        layers: stage.layers,
+      })
     }
 
     total = stage.plate.price

@@ -1,5 +1,6 @@
 import ./menu { load }
 import ./orders { history_of }
+import ./value { show_cents }
 
 const source = `
   ingredient bun, beef, tofu, cheese, lettuce
@@ -14,6 +15,8 @@ const source = `
   }
   mixin coupon { price = next - $6 }
   mixin delivery { price = next + $3 }
+  mixin least { price = $0 - $92233720368547758.07 - $0.01 }
+  mixin most { price = $92233720368547758.07 }
   dish open { ingredients = [bun, beef, lettuce]  instructions = ["Toast", "Grill"]  price = $4 }
   mixin wrap { ingredients = next.without(lettuce).replace(bun, lettuce) }
   mixin grill_first { instructions = ["Grill", next.without("Grill")] }
@@ -42,7 +45,9 @@ fn billed(order: Str) -> List<Text> {
   menu = load(source)
   history_of(menu, order)
     .bill()
-    .map(charge => "{charge.amount} {menu.names(charge.layers).join(" ")}")
+    .map(
+      charge => "{show_cents(charge.cents).replace("$", "")} {menu.names(charge.layers).join(" ")}"
+    )
 }
 
 test "an item is traced to the layer that added it, and those that swapped it" {
@@ -88,10 +93,16 @@ test "an option goes beneath a mixin that the dish comes with, if the menu says 
 }
 
 test "only the standard dish and the whole order have to work" {
-  expect billed("burger coupon delivery") == ["5.00 sandwich burger", "-3.00 coupon delivery"]
+  expect billed("burger coupon delivery")
+    == ["5.00 sandwich burger", "-6.00 coupon", "3.00 delivery"]
   expect billed("burger coupon") fails Mistake { message: "`price` is below zero: -$1.00", .. }
   expect billed("sandwich meatless") fails Mistake {
     message: "no layer of this dish defines `patty`",
     ..,
   }
+}
+
+test "a bill can go from the lowest subtotal to the highest" {
+  expect billed("burger least most")
+    == ["5.00 sandwich burger", "-92233720368547763.08 least", "184467440737095516.15 most"]
 }

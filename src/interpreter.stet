@@ -4,13 +4,11 @@ import ./menu { Menu }
 import ./mistake { Mistake }
 import ./value { Ingredient, Mention, Misuse, Money, Value, show_money }
 
-pub type Price = Money where it >= 0
-
 // What a stack makes. Ingredients are in the order that they're assembled.
 pub data Plate {
   ingredients: List<Ingredient>,
   instructions: List<Mention>,
-  price: Price,
+  price: Money,
   calls: List<Call>,  // in the order that they began
 }
 
@@ -41,7 +39,10 @@ type Machine {
 // The method that's running. `height` is its layer's position in the stack.
 type Frame { height: Size, method: Text, depth: Size, variables: List<(Text, Value)> = [] }
 
-pub fn cook(menu: Menu, stack: [Size]) -> Plate {
+// A stack that's only part of an order has a subtotal for its price, which may be below zero.
+pub fn cook(menu: Menu, stack: [Size], is_part: Bool = false) -> Plate {
+  claim if succeeds and not is_part { result.price >= 0 }
+
   // No method of a layer runs twice.
   claim if succeeds {
     every position, call in result.calls {
@@ -64,8 +65,8 @@ pub fn cook(menu: Menu, stack: [Size]) -> Plate {
   })
 
   price = match machine.ask("price") {
-    :money(amount) =>
-      Price.of(amount) else fail machine.bad_answer("price", "is below zero: {show_money(amount)}")
+    :money(amount) if amount >= 0 or is_part => amount
+    :money(amount) => fail machine.bad_answer("price", "is below zero: {show_money(amount)}")
     other => fail machine.bad_answer("price", "has to be money, not {other.kind()}")
   }
 

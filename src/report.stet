@@ -5,7 +5,7 @@ import ./history { History, Traced }
 import ./menu { Menu }
 import ./stacking { Selection, select }
 import ./ticket
-import ./value { show_money, spoken }
+import ./value { show_cents, show_money, spoken }
 
 pub fn for_order(menu: Menu, order: Order, shows_calls: Bool) -> Text {
   for_selection(menu, select(menu, order), shows_calls)
@@ -73,8 +73,8 @@ fn numbered(menu: Menu, lines: [Traced]) -> List<List<Text>> {
 fn bill_rows(menu: Menu, history: History) -> List<List<Text>> {
   var rows = List<List<Text>>()
   for charge in history.bill() {
-    sign = if charge.amount > 0 and not rows.is_empty() { "+" } else { "" }
-    rows.push(["{sign}{show_money(charge.amount)}", sources(menu, charge.layers)])
+    sign = if charge.cents > 0 and not rows.is_empty() { "+" } else { "" }
+    rows.push(["{sign}{show_cents(charge.cents)}", sources(menu, charge.layers)])
   }
 
   rows.push([show_money(history.served().price), "total"])

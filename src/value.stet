@@ -55,9 +55,11 @@ pub table ListMethod | arity: Int {
   add_after          | 2
 }
 
-pub fn show_money(amount: Money) -> Text {
-  digits = amount.text()
-  if digits.strip_prefix("-") is some(unsigned) { "-${unsigned}" } else { "${digits}" }
+pub fn show_money(amount: Money) -> Text { show_cents(amount.units) }
+
+pub fn show_cents(cents: i128) -> Text {
+  sign = if cents < 0 { "-" } else { "" }
+  "{sign}${cents.abs() / 100}.{Int(cents.abs() % 100).zero_pad(2)}"
 }
 
 // Returns an ingredient's name as the kitchen reads it.
