@@ -1,14 +1,7 @@
 # Notes
 
 ## Open questions
-- An addition is on the line of the item before it, even if it came from `add_before`. So adding
-  bacon before the tomato, and then leaving out the onion under it, gives `SUB bacon FOR onion`.
-  Saying `NO onion` there would move the bacon to another item's line. Is that preferred?
-- If one option leaves out the onion and another puts one back, in an order that has other changes,
-  the ticket tells both: `ADD onion AFTER beef` and `NO onion`. Should they cancel out?
-- A name can hold any letter, but no combining mark, so most Hindi and Thai words are refused, as is
-  an ñ that's typed as two characters. Should they be allowed? Two spellings that look alike would
-  then have to count as one name.
+None.
 
 ## What must always hold
 1. The order in which I tap my options never changes my dish or my price.
@@ -37,6 +30,7 @@
   for a list of itself, so `beef == [beef]` is true and `beef == []` is false.
 - `add_before` and `add_after` refuse the order if they find nothing to go beside, so that nobody
   pays for a topping that never arrives. `without` and `replace` just do nothing.
+- A name can hold any letter, but no combining mark.
 - A comment runs to the next line feed. A carriage return by itself doesn't end it.
 - A menu is refused if it has an unknown name, or a method that nothing calls, which is usually a
   misspelled `price`.
@@ -44,6 +38,10 @@
 - If a dish can't be made until a later layer is on, the trace credits those layers together, and
   the ticket counts them as one option. A subtotal below zero is no reason to: only the order's own
   price and its standard dish's are refused for that.
+- An addition is on the line of the item before it, even if it came from `add_before`. So adding
+  bacon before the tomato, and then leaving out the onion under it, gives `SUB bacon FOR onion`.
+- If one option leaves out the onion and another puts one back, in an order that has other changes,
+  the ticket tells both: `ADD onion AFTER beef` and `NO onion`.
 - An ingredient line doesn't name an option for an addition that a later one took away, nor the one
   that took it: doubling the beef and then leaving it out is `NO beef`, by the second option alone.
 - A step line names every option that added, moved or left out a step with its words. But if the
