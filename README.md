@@ -146,15 +146,19 @@ the program never crashes or hangs.
   stack cooks, those changes give exactly what the order's whole stack cooks. No two of them
   disagree about an item, and the standard ingredients have none. The words for a change and the
   printing of the lines are only tested, by a stand-in cook who reads the printed ticket.
+- The ticket's step lines are one for each step to skip, in the standard dish's sequence, and then
+  one for each to put in, by number. Striking out the skipped and moved steps and putting in the
+  others gives exactly the steps that the order's whole stack cooks. The words for a line, with its
+  `#2`, are only tested, by the same cook. So is that a moved step isn't told as a `SKIP` and a
+  `STEP`, and that the standard steps have no lines.
 - The charges on a bill add up to the price. Printing them is only tested.
 - Neither the price of an order that's served nor its standard dish's is below zero.
 
 Checked on every run: no arithmetic overflows.
 
 Only tested: the parser, what a stack's methods compute and which layer `next` and `self` reach, the
-Assembly and Instructions as they're printed, the step lines, which ticket line an ingredient goes
-on, and which layers a line names. Beside the examples, there are six slow models, on generated
-menus:
+Assembly and Instructions as they're printed, which ticket line an ingredient goes on, and which
+layers a line names. Beside the examples, there are six slow models, on generated menus:
 - One gives whole reports and refusals, for menus with inherited dishes, `with`, `for`, `excludes`
   and instructions. The cook follows the step lines too, and gives up if there's anything to guess.
 - One gives the bill when discounts take a subtotal below zero, and nothing else in the report may

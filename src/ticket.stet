@@ -66,28 +66,54 @@ fn ingredient_lines(history: History) -> List<Traced> {
   lines
 }
 
-// The steps to skip come first, and then those to put in.
+// An order's step lines lead from the standard stack's steps to those of the order's whole stack.
+pub proof fn ticket_gives_the_instructions(menu: Menu, selection: Selection) {
+  claim if record(menu, selection) returns history and step_lines(history) returns written {
+    directs(
+      written,
+      from: cook(menu, stack(menu, selection.dish, [])),
+      to: cook(menu, stack(menu, selection.dish, selection.options)),
+    )
+  }
+}
+
+// These lines are the words for changes that turn one plate's steps into the other's.
+spec fn directs(written: [Traced], from: Plate, to: Plate) -> Bool {
+  standard = from.instructions.map(step => step.text)
+  any needed: steps.Changes {
+    steps.leads(needed, standard, to.instructions.map(step => step.text))
+      and spells_steps(written, needed, standard)
+  }
+}
+
+// There's a line for each step to skip, then one for each to put in, and no other.
+spec fn spells_steps(written: [Traced], needed: steps.Changes, standard: [Text]) -> Bool {
+  skipped = needed.skipped()
+  written.size == skipped.size + needed.placed.size
+    and (every i, at in skipped { written[i].text == steps.wording_of_skip(standard, at) })
+    and every i, step in needed.placed { written[skipped.size + i].text == step.wording(standard) }
+}
+
 fn step_lines(history: History) -> List<Traced> {
+  claim directs(result, from: history.standard(), to: history.served())
+
   standard = texts_of(history.standard().instructions)
   followed = step_history.follow(history)
   (sources, stays) = followed.sources(standard)
   needed = steps.between(standard, texts_of(history.served().instructions), sources, stays)
   blame = Blame(followed, standard, needed)
+  skips = needed.skipped().map(at => Traced {
+    text: steps.wording_of_skip(standard, at),
+    layers: blame.for_line(standard[at], blame.by_position[at]),
+  })
 
-  var lines = List<Traced>()
-  for at, fate in needed.fates {
-    if fate != :skipped { continue }
-    layers = blame.for_line(standard[at], blame.by_position[at])
-    lines.push(Traced { text: steps.wording_of_skip(standard, at), layers })
-  }
-
-  for step in needed.placed {
+  skips + needed.placed.map(step => {
     taken_by = step.moved_from.map(at => copy blame.by_position[at]) else []
-    layers = blame.for_line(step.words, taken_by + followed.served[step.position].options)
-    lines.push(Traced { text: step.wording(standard), layers })
-  }
-
-  lines
+    Traced {
+      text: step.wording(standard),
+      layers: blame.for_line(step.words, taken_by + followed.served[step.position].options),
+    }
+  })
 }
 
 // The options that the step lines may name.
@@ -98,11 +124,8 @@ type Blame {
 }
 
 fn Blame.new(followed: StepHistory, standard: [Text], needed: steps.Changes) -> Blame {
-  var told = needed.placed.map(step => Text(step.words))
-  for at, fate in needed.fates {
-    if fate == :skipped { told.push(standard[at]) }
-  }
-
+  told =
+    needed.skipped().map(at => Text(standard[at])) + needed.placed.map(step => Text(step.words))
   shared_words = repeats(standard).union(repeats(told))
   var by_position = List.filled(standard.size, List<Size>()), by_words = Map<Text, List<Size>>()
   var untold = List<Size>()
