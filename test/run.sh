@@ -56,6 +56,17 @@ awk 'BEGIN {
 "$PROGRAM" tall.menu d m > out
 [ "$(tail -n 2 out)" = "$(printf '  D\n  SUB egg FOR EACH ham  [m]')" ]
 
+# Each of 2,500 like steps that are left out has its own line.
+awk 'BEGIN {
+  print "mixin m { instructions = next.without(\"Sear\") }"
+  print "dish d { price = $1  ingredients = []  instructions = ["
+  for (i = 0; i < 2500; i++) print "\"Sear\", \"Flip\","
+  print "] }"
+}' > steps.menu
+"$PROGRAM" steps.menu d m > out
+[ "$(grep -c '^  SKIP #[0-9]*: Sear  *\[m\]$' out)" = 2500 ]
+[ "$(tail -n 1 out)" = '  SKIP #2500: Sear  [m]' ]
+
 # A long sum and a tall stack work, and what would overflow the stack is refused.
 awk 'BEGIN {
   print "order d  dish d { ingredients = []  price = $0"
