@@ -24,16 +24,16 @@ pub fn between(standard: [Text], wanted: [Text], sources: [Size?], stays: [Bool]
     invariant put_in(left(fates, standard, next), placed) == wanted[..position]
 
     proof one_more_at_end(left(fates, standard, next), placed, words)
-    match sources[position] {
-      some(from) if fates[from] == :skipped and standard[from] == words => if stays[position]
-          and from >= next {
+    if sources[position] is some(from) and fates[from] == :skipped and standard[from] == words {
+      if stays[position] and from >= next {
         fates[from] = :kept
         next = from + 1
       } else {
         fates[from] = :moved
         placed.push(Placed { words, position, moved_from: from })
       }
-      else => placed.push(Placed { words, position, moved_from: none })
+    } else {
+      placed.push(Placed { words, position, moved_from: none })
     }
   }
 
@@ -79,6 +79,7 @@ spec fn put_in(steps: [Text], placed: [Placed]) -> [Text] {
   before[..last.position] + [last.words] + before[last.position..]
 }
 
+// Each number is at most one past the end, when its turn comes, of a list that began this long.
 spec fn fit(count: Int, placed: [Placed]) -> Bool {
   every i, step in placed { step.position <= count + i }
 }
