@@ -53,7 +53,8 @@ None.
 - When two steps change places, the ticket may give either one as the step that moved. Moving two
   past a third is told as moving that one, unless another step has its words.
 - If the ticket takes an option's ingredient for a standard one of the same kind, that option is
-  named on every line that asks for that kind, and on those items' Assembly lines too.
+  named on every line that asks for that kind, and on those items' Assembly lines too. The
+  Assembly also names it on the item itself, even if no ticket line does.
 - On an Assembly line, the standard dish's layers come before the options, even an option that
   applies beneath one of them.
 - Where an option acts only through a later override, `NO` lines, step lines, the Instructions and

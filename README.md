@@ -117,13 +117,13 @@ Where one option rewrites several neighboring items at once, those that are stil
 kept. Between them, the new items replace the old ones one for one if there are as many. Otherwise
 they all go on the first one's line, and the rest are left out.
 
-The step lines come after those. `SKIP: Toast` is a standard step to leave out, `STEP 1: Salt` is one
-more step, with that number in the Instructions, and `MOVE TO STEP 1: Salt` is a standard step
-that's done in another place. If the standard dish has several steps with the same words, the line
-says which of them, as in `SKIP #2: Sear` or `MOVE #2 TO STEP 1: Sear`, and names the options that
-changed that one. `SKIP` lines come first, in the standard dish's sequence, and then the rest by
-their numbers. The cook strikes out each skipped or moved step, and then puts in the others at their
-numbers, lowest first.
+Step lines follow the ingredient lines. `SKIP: Toast` is a standard step to leave out,
+`STEP 1: Salt` is one more step, with that number in the Instructions, and `MOVE TO STEP 1: Salt` is
+a standard step that's done in another place. If the standard dish has several steps with the same
+words, the line says which of them, as in `SKIP #2: Sear` or `MOVE #2 TO STEP 1: Sear`, and names
+the options that changed that one. `SKIP` lines come first, in the standard dish's sequence, and
+then the rest by their numbers. The cook strikes out each skipped or moved step, and then puts in
+the others at their numbers, lowest first.
 
 ## How sure it is
 Proved, for every menu and order. The proofs start from what the parser read, and don't show that
@@ -152,9 +152,9 @@ the program never crashes or hangs.
   `#2`, are only tested, by the same cook. So is that a moved step isn't told as a `SKIP` and a
   `STEP`, and that the standard steps have no lines.
 - The charges on a bill add up to the price. Printing them is only tested.
-- Neither the price of an order that's served nor its standard dish's is below zero.
 
-Checked on every run: no arithmetic overflows.
+Checked on every run: neither an order's price nor its standard dish's is below zero, and no
+arithmetic overflows. It's proved that no order is served without that check of its prices.
 
 Only tested: the parser, what a stack's methods compute and which layer `next` and `self` reach, the
 Assembly and Instructions as they're printed, which ticket line an ingredient goes on, and which
