@@ -1,7 +1,9 @@
 # Notes
 
 ## Open questions
-None.
+- Should `--check` slide the standard mixins of a dish that's refused with no options? The ticket
+  slides "each tried order, served or not", but such a dish "is tried no further". For now it's only
+  listed under Refused, and its pairs show once it can be made.
 
 ## What must always hold
 1. The order in which I tap my options never changes my dish or my price.
@@ -15,6 +17,10 @@ None.
    and on that ingredient's Assembly line.
 8. A cook who follows the ticket's step lines from the standard dish gets exactly my Instructions,
    with nothing to guess.
+9. If `--check` exits with 0, every allowed order within its reach is served, and moving one of its
+   mixins to another allowed place changes neither its price nor what's in it.
+10. Every finding of `--check` is real: a listed order is refused, and a listed pair is unranked and
+    makes a difference.
 
 ## Other rules
 - The file's order decides between mixins that no rule relates, so moving one can change a dish.
@@ -62,5 +68,11 @@ None.
 - A bill lists the standard dish's layers and then the options', and leaves out any that didn't
   change the price.
 - A sample order that's refused doesn't stop the others.
+- When `--check` slides a standard mixin, it moves in the standard dish too. If that can't be made
+  then, the order counts as refused, as it would be if the menu were written that way.
+- Under an Unranked pair, a list that's only rearranged is one of the parts that differ.
+- The limit of 1,000,000 sets is counted before anything is cooked, so a dish that can't be cooked
+  counts in full. An unknown dish is reported first.
+- The N of `--up-to` is written in digits alone, and can be of any size.
 - So that the stack can't overflow, an expression nests at most 500 deep, and an evaluation 1,000
   deep, which is about 500 layers that each call `next`.
