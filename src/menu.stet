@@ -18,6 +18,8 @@ pub data Layer {
   kind: Kind,
   name: Text,
   parents: List<Size>,
+  after: List<Size>,
+  before: List<Size>,
   comes_with: List<Size>,
   only_for: List<Size>,
   excludes: List<Size>,
@@ -68,6 +70,8 @@ spec fn is_linked_as_written(
   at: Int,
 ) -> Bool {
   layer.parents.has(at) == says(written, :extends, other)
+    and layer.after.has(at) == says(written, :after, other)
+    and layer.before.has(at) == says(written, :before, other)
     and layer.comes_with.has(at) == says(written, :comes_with, other)
     and layer.only_for.has(at) == says(written, :only_for, other)
     and layer.excludes.has(at) == says(written, :excludes, other)
@@ -234,6 +238,8 @@ fn resolve(layer: declarations.Layer, index: Index) -> Layer {
     kind: layer.kind,
     name: layer.name.text,
     parents: index.targets(layer, :extends),
+    after: index.targets(layer, :after),
+    before: index.targets(layer, :before),
     comes_with: index.targets(layer, :comes_with),
     only_for: index.targets(layer, :only_for),
     excludes: index.targets(layer, :excludes),
