@@ -2,24 +2,38 @@ import cli
 import io
 import scan
 import system
+import ./check
+import ./check_report
 import ./declarations { Order }
 import ./menu { Menu }
 import ./mistake { Mistake }
 import ./reader { Name }
 import ./report
+import ./stacking
 
 // Prints the assembly list, price and kitchen ticket of each sample order in a menu, or of the one
-// order that's given: a dish, and then its options in any sequence.
+// order that's given: a dish, and then its options in any sequence. With --check, the names are
+// dishes.
 data Options {
   menu: cli.File,
   order: List<Text>,
-  calls: Bool,  // also print each method that ran, and its answer
+  calls: Bool,     // also print each method that ran, and its answer
+  check: Bool,     // try every allowed order of the named dishes, or of all, and list the clashes
+  up_to: Digits?,  // the most options in an order that --check tries (default: 3)
 }
+  where check or up_to is none, "--up-to needs --check",
+    not (check and calls), "--calls can't be used with --check"
 
-Options is cli.Cli { menu as "MENU", order as "NAME" }
+type Digits = Text
+  where not it.is_empty() and it.bytes.all(byte => byte.is_digit()), "has to be a whole number"
+
+Options is cli.Cli { menu as "MENU", order as "NAME", up_to as "--up-to N" }
+
+const default_up_to = 3
 
 const exit_mistake: u8 = 1
 const exit_unreadable: u8 = 2
+const exit_too_many_sets: u8 = 2
 const exit_output_lost: u8 = 3
 
 type MenuFile { name: Str, source: Str, lines: scan.LineIndex }
@@ -37,8 +51,12 @@ fn main() -> u8 {
 
 fn run(file: MenuFile, options: Options) -> u8 {
   loaded = menu.load(file.source) catch mistake { return file.complain(mistake) }
-  if not options.order.is_empty() {
-    names = options.order.map(text => Name { text, at: none })
+  names = options.order.map(text => Name { text, at: none })
+  if options.check {
+    return check_menu(file, loaded, names, options.most_options())
+  }
+
+  if not names.is_empty() {
     return serve(file, loaded, [Order { dish: names[0], taps: copy names[1..] }], options.calls)
   }
 
@@ -56,7 +74,7 @@ fn serve(file: MenuFile, loaded: Menu, orders: [Order], shows_calls: Bool) -> u8
     text = report.for_order(loaded, order, shows_calls) catch mistake {
       title = report.title(order.dish.text, order.taps.map(tap => tap.text))
       at = mistake.at else order.dish.at
-      exit_code = file.complain(Mistake { at, message: "can't make {title}: {mistake.message}" })
+      exit_code = file.complain(report.refusal(title, Mistake { ..mistake, at }))
       continue
     }
 
@@ -67,11 +85,40 @@ fn serve(file: MenuFile, loaded: Menu, orders: [Order], shows_calls: Bool) -> u8
   exit_code
 }
 
-fn MenuFile.complain(self, mistake: Mistake) -> u8 {
+fn check_menu(file: MenuFile, loaded: Menu, names: [Name], up_to: Size) -> u8 {
+  named = stacking.select_dishes(loaded, names) catch mistake { return file.complain(mistake) }
+  dishes = if names.is_empty() { stacking.all_of_kind(loaded, :dish) } else { named }
+  findings = check.run(loaded, dishes, up_to) catch check.TooManySets {} {
+    limit = check.max_sets.with_commas()
+    return io.report(
+      exit_too_many_sets,
+      system.unquoted_line(
+        "mixins: there are over {limit} sets of options to try: use a lower --up-to, or name fewer dishes"
+      ),
+    )
+  }
+
+  io.write_stdout(check_report.text(loaded, findings, mistake => "{file.complaint(mistake)}"))
+  if findings.is_clean() { 0 } else { exit_mistake }
+}
+
+// A number that's too large to hold is more than any menu has mixins, so it means all of them.
+fn Options.most_options(self) -> Size {
+  digits = @up_to else return default_up_to
+  if digits.to_int() is some(number) and Size.of(number) is some(size) {
+    size
+  } else {
+    Size.largest()
+  }
+}
+
+fn MenuFile.complain(self, mistake: Mistake) -> u8 { io.report(exit_mistake, @complaint(mistake)) }
+
+fn MenuFile.complaint(self, mistake: Mistake) -> LogLine {
   place = match mistake.at.map(at => @lines.position(at)) {
     some(position) => "{@name}:{position.line}:{position.column}"
     none => "mixins"
   }
 
-  io.report(exit_mistake, system.unquoted_line("{place}: {mistake.message}"))
+  system.unquoted_line("{place}: {mistake.message}")
 }

@@ -238,3 +238,103 @@ test "a coupon isn't blamed for what others did while the subtotal was below zer
     )
   })
 }
+
+const deli = """
+  ingredient rye_bread, ham, cheese, lettuce
+
+  dish sandwich \{ ingredients = [rye_bread, self.filling, rye_bread] }
+  dish melt extends sandwich with cheesy, toasted \{
+    filling = ham
+    instructions = ["Butter the bread"]
+    price = $5
+  }
+  dish salad \{
+    filling = ham
+    ingredients = [lettuce, self.filling]
+    price = $4
+  }
+
+  mixin cheesy \{
+    ingredients = next.add_after(ham, cheese)
+    price = next + $1
+  }
+  mixin toasted for sandwich \{
+    ingredients = next.replace(cheese, [cheese, cheese])
+    instructions = if next == [] \{ [] } else \{ [next, "Toast it"] }
+    price = next * 2
+  }
+  mixin dry for melt \{ instructions = next.without("Butter the bread") }
+  """
+
+test "--check takes the named dishes once each, or else all" with scenarios {
+  with_tool(() => {
+    write_file("deli.menu", deli)
+    expect run_command("deli.menu --check salad")
+      == CommandResult { stdout: "Refused\n  (none)\n\nOrders checked: 2\n" }
+    expect run_command("deli.menu --check salad melt sandwich salad")
+      == run_command("deli.menu --check")
+    expect run_command("deli.menu --check salad soup")
+      == refused("mixins: no dish is named `soup`\n")
+    expect run_command("deli.menu --check dry") == refused("mixins: no dish is named `dry`\n")
+
+    write_file("bad", "dish a \{\n  ingredients = [bnu]\n}")
+    expect run_command("bad --check")
+      == refused("bad:2:18: no ingredient or group is named `bnu`\n")
+  })
+}
+
+test "--check lists a refused order with the line that ordering it gives" with scenarios {
+  with_tool(() => {
+    // A line break in the file's name is escaped in both.
+    write_file(
+      "a\nb",
+      `
+        dish air { ingredients = [] price = $0 }
+        dish feud extends air with coupon, picky {}
+        dish unpriced { ingredients = [] }
+        mixin coupon { price = next - $1 }
+        mixin picky excludes coupon {}
+        order feud
+        `,
+    )
+    lines =
+      ["air coupon", "feud", "unpriced"].map(order => "  " + run_command("'a\nb' {order}").stderr)
+    expect lines.all(line => line.contains("can't make"))
+    expect run_command("'a\nb' --check")
+      == CommandResult { exit_code: 1, stdout: "Refused\n{lines.join("")}\nOrders checked: 5\n" }
+  })
+}
+
+test "--up-to takes any whole number, and only goes with --check" with scenarios {
+  with_tool(() => {
+    write_file("deli.menu", deli)
+    for (up_to, count) in [("0", 1), ("01", 4), ("99999999999999999999", 8)] {
+      expect run_command("deli.menu --check melt --up-to {up_to}").stdout
+        .ends_with("Orders checked: {count}\n")
+    }
+
+    for wrong in ["--up-to 3", "--check --calls", "--check --up-to"] {
+      expect run_command("deli.menu {wrong}") is CommandResult { exit_code: 2, stdout: "", .. }
+    }
+
+    for wrong in ["", "-1", "1.5", "two", "1e3"] {
+      expect run_command("deli.menu --check --up-to={wrong}")
+        is CommandResult { exit_code: 2, stdout: "", .. }
+    }
+  })
+}
+
+test "--check refuses to try over 1,000,000 sets" with scenarios {
+  with_tool(() => {
+    extras = "abcdefghijklmnopqrst".chars.map(c => "mixin extra_{c} \{ price = next + $1 }\n")
+    write_file(
+      "big.menu",
+      "ingredient bun\ndish burger \{ ingredients = [bun] price = $1 }\n" + extras.join(""),
+    )
+    expect run_command("big.menu --check --up-to 20") == CommandResult {
+      exit_code: 2,
+      stderr: "mixins: there are over 1,000,000 sets of options to try: use a lower --up-to, or "
+        + "name fewer dishes\n",
+    }
+  })
+}

@@ -3,6 +3,7 @@ import unicode
 import ./declarations { Order }
 import ./history { History, Traced }
 import ./menu { Menu }
+import ./mistake { Mistake }
 import ./stacking { Selection, select }
 import ./ticket
 import ./value { show_cents, show_money, spoken }
@@ -38,6 +39,10 @@ fn if_served(menu: Menu, order: Order, shows_calls: Bool) -> Text? {
 
 pub fn title(dish: Str, options: [Text]) -> Text {
   if options.is_empty() { dish } else { "{dish} with {options.join(", ")}" }
+}
+
+pub fn refusal(order_title: Str, mistake: Mistake) -> Mistake {
+  Mistake { ..mistake, message: "can't make {order_title}: {mistake.message}" }
 }
 
 fn for_selection(menu: Menu, selection: Selection, shows_calls: Bool) -> Text {

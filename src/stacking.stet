@@ -63,6 +63,16 @@ fn find(menu: Menu, kind: Kind, name: Name) -> Size {
     else fail unknown_layer(kind, name)
 }
 
+// Returns these dishes once each, in layer order.
+pub fn select_dishes(menu: Menu, names: [Name]) -> List<Size> {
+  for name in names { _ = find(menu, :dish, name) }
+  positions(menu.layers.map(layer => is_tapped(layer, names)))
+}
+
+pub fn all_of_kind(menu: Menu, kind: Kind) -> List<Size> {
+  positions(menu.layers.map(layer => layer.kind == kind))
+}
+
 fn is_tapped(layer: Layer, taps: [Name]) -> Bool { taps.any(tap => tap.text == layer.name) }
 
 // Returns the stack of a dish with these options. With none, that's the standard dish.
