@@ -266,11 +266,13 @@ const deli = """
   mixin dry for melt \{ instructions = next.without("Butter the bread") }
   """
 
+const no_pairs = "Unranked\n  (none)\n\nSequence only\n  (none)\n\n"
+
 test "--check takes the named dishes once each, or else all" with scenarios {
   with_tool(() => {
     write_file("deli.menu", deli)
     expect run_command("deli.menu --check salad")
-      == CommandResult { stdout: "Refused\n  (none)\n\nOrders checked: 2\n" }
+      == CommandResult { stdout: "Refused\n  (none)\n\n{no_pairs}Orders checked: 2\n" }
     expect run_command("deli.menu --check salad melt sandwich salad")
       == run_command("deli.menu --check")
     expect run_command("deli.menu --check salad soup")
@@ -300,8 +302,10 @@ test "--check lists a refused order with the line that ordering it gives" with s
     lines =
       ["air coupon", "feud", "unpriced"].map(order => "  " + run_command("'a\nb' {order}").stderr)
     expect lines.all(line => line.contains("can't make"))
-    expect run_command("'a\nb' --check")
-      == CommandResult { exit_code: 1, stdout: "Refused\n{lines.join("")}\nOrders checked: 5\n" }
+    expect run_command("'a\nb' --check") == CommandResult {
+      exit_code: 1,
+      stdout: "Refused\n{lines.join("")}\n{no_pairs}Orders checked: 5\n",
+    }
   })
 }
 
@@ -335,6 +339,213 @@ test "--check refuses to try over 1,000,000 sets" with scenarios {
       exit_code: 2,
       stderr: "mixins: there are over 1,000,000 sets of options to try: use a lower --up-to, or "
         + "name fewer dishes\n",
+    }
+  })
+}
+
+const cafe = """
+  ingredient bun, beef, tomato, bacon, mayo, ketchup
+
+  dish burger \{
+    ingredients = [bun, beef, tomato]
+    price = $7
+  }
+
+  mixin no_tomato \{ ingredients = next.without(tomato) }
+  mixin bacon \{ ingredients = next.add_before(tomato, bacon) }
+  mixin mayo \{ ingredients = [next, mayo] }
+  mixin ketchup \{ ingredients = [next, ketchup] }
+  mixin happy_hour \{ price = next * 80 / 100 }
+  mixin coupon \{ price = next - $2 }
+  """
+
+test "--check lists refused orders, unranked pairs and those that only rearrange" with scenarios {
+  with_tool(() => {
+    write_file("cafe.menu", cafe)
+    expect run_command("cafe.menu --check") == CommandResult {
+      exit_code: 1,
+      stdout: """
+        Refused
+          cafe.menu:9:33: can't make burger with no_tomato, bacon: add_before can't find tomato in the list
+
+        Unranked
+          no_tomato, bacon in burger with no_tomato, bacon
+            burger > no_tomato > bacon: refused
+            burger > bacon > no_tomato: served
+          happy_hour, coupon in burger with happy_hour, coupon
+            burger > happy_hour > coupon: $3.60
+            burger > coupon > happy_hour: $4.00
+
+        Sequence only
+          mayo, ketchup in burger with mayo, ketchup
+
+        Orders checked: 42
+
+        """,
+    }
+  })
+}
+
+const mended_cafe = """
+  ingredient bun, beef, tomato, bacon, mayo, ketchup
+
+  dish burger \{
+    ingredients = [bun, beef, tomato]
+    price = $7
+  }
+
+  mixin no_tomato excludes bacon \{ ingredients = next.without(tomato) }
+  mixin bacon \{ ingredients = next.add_before(tomato, bacon) }
+  mixin mayo \{ ingredients = [next, mayo] }
+  mixin ketchup \{ ingredients = [next, ketchup] }
+  mixin happy_hour \{ price = next * 80 / 100 }
+  mixin takeaway after happy_hour \{ instructions = [next, "Bag it"] }
+  mixin coupon after takeaway \{ price = next - $2 }
+
+  order burger with no_tomato, bacon
+  """
+
+test "--check passes once the rules settle each clash, whatever the sample orders" with scenarios {
+  with_tool(() => {
+    write_file("cafe.menu", mended_cafe)
+    expect run_command("cafe.menu --check --up-to 9") == CommandResult {
+      exit_code: 0,
+      stdout: """
+        Refused
+          (none)
+
+        Unranked
+          (none)
+
+        Sequence only
+          mayo, ketchup in burger with mayo, ketchup
+
+        Orders checked: 96
+
+        """,
+    }
+  })
+}
+
+const tofu = """
+  ingredient bun, beef, tofu, vegan_cheese
+
+  dish burger \{
+    patty = beef
+    ingredients = [bun, self.patty]
+    price = $6
+  }
+
+  mixin tofu_melt \{ ingredients = next.replace(tofu, [tofu, vegan_cheese]) }
+  mixin double \{ ingredients = [next, self.patty] }
+  mixin meatless \{ patty = tofu }
+  """
+
+test "--check finds a clash that needs a third option, if that's within its reach" with scenarios {
+  with_tool(() => {
+    write_file("tofu.menu", tofu)
+    expect run_command("tofu.menu --check") == CommandResult {
+      exit_code: 1,
+      stdout: """
+        Refused
+          (none)
+
+        Unranked
+          tofu_melt, double in burger with tofu_melt, double, meatless
+            burger > tofu_melt > double > meatless: bun, tofu, vegan cheese, tofu
+            burger > double > tofu_melt > meatless: bun, tofu, vegan cheese, tofu, vegan cheese
+
+        Sequence only
+          (none)
+
+        Orders checked: 8
+
+        """,
+    }
+
+    expect run_command("tofu.menu --check --up-to 2") == CommandResult {
+      exit_code: 0,
+      stdout: """
+        Refused
+          (none)
+
+        Unranked
+          (none)
+
+        Sequence only
+          (none)
+
+        Orders checked: 7
+
+        """,
+    }
+  })
+}
+
+test "--check slides standard mixins too, and gives just the parts that differ" with scenarios {
+  with_tool(() => {
+    write_file("deli.menu", deli)
+    expect run_command("deli.menu --check --up-to 1") == CommandResult {
+      exit_code: 1,
+      stdout: """
+        Refused
+          deli.menu:3:43: can't make sandwich: no layer of this dish defines `filling`
+
+        Unranked
+          cheesy, toasted in melt
+            sandwich > melt > cheesy > toasted: $12.00 | rye bread, ham, cheese, cheese, rye bread
+            sandwich > melt > toasted > cheesy: $11.00 | rye bread, ham, cheese, rye bread
+          toasted, dry in melt with dry
+            sandwich > melt > cheesy > toasted > dry: Toast it
+            sandwich > melt > cheesy > dry > toasted: (none)
+
+        Sequence only
+          (none)
+
+        Orders checked: 7
+
+        """,
+    }
+  })
+}
+
+const delivery = """
+  ingredient bun, beef
+
+  dish burger \{
+    ingredients = [bun, beef]
+    price = $10
+  }
+
+  mixin half_price \{ price = next / 2 }
+  mixin boxed \{ instructions = [next, "Box it"] }
+  mixin delivery extends boxed \{ price = next + $3 }
+  mixin coupon after delivery \{ price = next - $6 }
+  """
+
+test "--check slides a mixin past an inherited one, and in an order that's refused" with scenarios {
+  with_tool(() => {
+    write_file("delivery.menu", delivery)
+    expect run_command("delivery.menu --check") == CommandResult {
+      exit_code: 1,
+      stdout: """
+        Refused
+          delivery.menu:11:39: can't make burger with half_price, coupon: `price` is below zero: -$1.00
+
+        Unranked
+          half_price, delivery in burger with half_price, delivery
+            burger > boxed > half_price > delivery: $8.00
+            burger > boxed > delivery > half_price: $6.50
+          half_price, coupon in burger with half_price, coupon
+            burger > half_price > coupon: refused
+            burger > coupon > half_price: served
+
+        Sequence only
+          (none)
+
+        Orders checked: 15
+
+        """,
     }
   })
 }
