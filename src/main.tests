@@ -549,3 +549,32 @@ test "--check slides a mixin past an inherited one, and in an order that's refus
     }
   })
 }
+
+test "a pair that rearranges one order and changes a later one is only unranked" with scenarios {
+  with_tool(() => {
+    write_file(
+      "sauces",
+      `
+        ingredient mayo, ketchup
+        dish chips { ingredients = []  price = $3 }
+        mixin mayo { ingredients = [next, mayo] }
+        mixin ketchup { ingredients = [next, ketchup] }
+        mixin deal after mayo, ketchup {
+          price = if self.ingredients == [ketchup, mayo] { $2 } else { next }
+        }
+        `,
+    )
+    expect run_command("sauces --check").stdout.ends_with("""
+      Unranked
+        mayo, ketchup in chips with mayo, ketchup, deal
+          chips > mayo > ketchup > deal: $3.00 | mayo, ketchup
+          chips > ketchup > mayo > deal: $2.00 | ketchup, mayo
+
+      Sequence only
+        (none)
+
+      Orders checked: 8
+
+      """)
+  })
+}

@@ -1,0 +1,34 @@
+#!/bin/sh
+# Runs the built program's --check, $PROGRAM, on a restaurant's menu and at the limit.
+set -eu
+
+# Checks big.menu with the arguments that follow an exit code and the output's last line.
+expect_check() {
+  wanted_code=$1 wanted_line=$2 code=0
+  shift 2
+  "$PROGRAM" big.menu --check "$@" > out 2> err || code=$?
+  [ "$code" = "$wanted_code" ] && [ "$(tail -n 1 out)" = "$wanted_line" ] || {
+    echo "expected $wanted_code and '$wanted_line', but got $code:"; tail -n 5 out err; exit 1
+  }
+}
+
+# Writes a menu of this many dishes and mixins, and gives each mixin this body.
+write_menu() {
+  awk -v dishes="$1" -v mixins="$2" -v body="$3" 'BEGIN {
+    print "ingredient bun, ham"
+    for (i = 0; i < dishes; i++) print "dish d" i " { ingredients = [bun, ham, bun]  price = $1 }"
+    for (i = 0; i < mixins; i++) print "mixin m" i " { " body " }"
+  }' > big.menu
+}
+
+write_menu 5 26 'ingredients = next.add_after(ham, ham)  price = next + $1'
+expect_check 0 'Orders checked: 14760'
+
+# 1,413 mixins make just under 1,000,000 sets of two or fewer. Here every pair of them is refused.
+write_menu 1 1413 'price = next - $1'
+expect_check 1 'Orders checked: 998992' --up-to 2
+[ "$(grep -c "can't make d0 with " out)" = 997578 ]
+
+write_menu 1 1414 'price = next - $1'
+expect_check 2 '' --up-to 2
+grep -qF -- --up-to err
