@@ -2,10 +2,10 @@
 import ./interpreter { cook }
 import ./menu { Menu }
 import ./mistake { Mistake }
-import ./option_sets
+import ./option_sets { is_set_of }
 import ./ranking { Ranking }
-import ./sliding { Passing, Slider }
-import ./stacking { Selection, objection, stack }
+import ./sliding { Passing, Slider, is_real, is_steady }
+import ./stacking { Selection, is_allowed, objection, stack }
 
 pub const max_sets = 1_000_000
 
@@ -30,10 +30,24 @@ pub fn Findings.is_clean(self) -> Bool { @refusals.is_empty() and @unranked.is_e
 
 // Tries each dish with every allowed set of at most `up_to` mixins.
 pub fn run(menu: Menu, dishes: [Size], up_to: Size) -> Findings {
+  // Every finding is real, and a clean check has missed nothing within its reach.
+  claim if succeeds { are_real(menu, result) }
+  claim if succeeds and result.is_clean() {
+    every dish in dishes { is_sound_dish(menu, dish, up_to) }
+  }
+
   check_limit(menu, dishes, up_to)
   ranking = Ranking.of(menu.layers)
   var findings = Findings {}
-  for dish in dishes { findings.try_dish(menu, ranking, dish, up_to) }
+  for at, dish in dishes {
+    invariant are_real(menu, findings)
+    invariant if findings.is_clean() {
+      every done in dishes[..at] { is_sound_dish(menu, done, up_to) }
+    }
+
+    findings.try_dish(menu, ranking, dish, up_to)
+  }
+
   findings
 }
 
@@ -47,11 +61,22 @@ fn check_limit(menu: Menu, dishes: [Size], up_to: Size) {
 
 // One more option never lifts an objection, so no other mixin is in an allowed set.
 fn allowed_singly(menu: Menu, dish: Size) -> List<Size> {
+  claim every mixin in 0..menu.layers.size {
+    if menu.layers[mixin].kind == :mixin and is_allowed(menu, stack(menu, dish, [mixin])) {
+      result.has(mixin)
+    }
+  }
+
   stacking.all_of_kind(menu, :mixin)
     .filter(mixin => objection(menu, dish, stack(menu, dish, [mixin])) is none)
 }
 
 fn Findings.try_dish(edit self, menu: Menu, ranking: Ranking, dish: Size, up_to: Size) {
+  proved require identical(ranking.layers[..], menu.layers[..]) and are_real(menu, self)
+
+  claim are_real(menu, self)
+  claim if @is_clean() { (old self).is_clean() and is_sound_dish(menu, dish, up_to) }
+
   if standard_refusal(menu, dish) is some(mistake) {
     @order_count += 1
     @refusals.push(Refusal { order: Selection { dish, options: [] }, mistake })
@@ -63,7 +88,15 @@ fn Findings.try_dish(edit self, menu: Menu, ranking: Ranking, dish: Size, up_to:
 
   // These are the sets that are listed, and those that have all the options of one that is.
   var covered = Set<List<Size>>()
-  for options in option_sets.all(allowed_singly(menu, dish), up_to) {
+  sets = option_sets.all(allowed_singly(menu, dish), up_to)
+  for at, options in sets {
+    invariant are_real(menu, self)
+    invariant if @is_clean() {
+      (old self).is_clean()
+        and covered.is_empty()
+        and every done in sets[..at] { is_sound(menu, dish, done) }
+    }
+
     layers = stack(menu, dish, options)
     if objection(menu, dish, layers) is not none { continue }
     order = Selection { dish, options }
@@ -75,18 +108,28 @@ fn Findings.try_dish(edit self, menu: Menu, ranking: Ranking, dish: Size, up_to:
       @refusals.push(Refusal { order, mistake })
     }
 
-    for passing in slider.passings(layers) { @note(order, passing) }
+    @note(order, slider.passings(layers), proof_only(menu))
   }
 }
 
-fn Findings.note(edit self, order: Selection, passing: Passing) {
-  pair = (passing.lower, passing.upper)
-  if @unranked.has(pair) { return }
-  if passing.changes_contents() {
-    @unranked[pair] = Clash { order, passing }
-    _ = @sequence_only.swap_remove(pair)
-  } else if not @sequence_only.has(pair) {
-    @sequence_only[pair] = Clash { order, passing }
+fn Findings.note(edit self, order: Selection, passings: [Passing], menu: ProofOnly<Menu>) {
+  proved require are_real(menu, self)
+  proved require every passing in passings { is_shown(menu, Clash { order, passing }) }
+
+  claim are_real(menu, self)
+  claim if @is_clean() {
+    (old self).is_clean() and every passing in passings { not passing.changes_contents() }
+  }
+
+  for passing in passings {
+    pair = (passing.lower, passing.upper)
+    if @unranked.has(pair) { continue }
+    if passing.changes_contents() {
+      @unranked[pair] = Clash { order, passing }
+      _ = @sequence_only.swap_remove(pair)
+    } else if not @sequence_only.has(pair) {
+      @sequence_only[pair] = Clash { order, passing }
+    }
   }
 }
 
@@ -103,4 +146,45 @@ fn standard_refusal(menu: Menu, dish: Size) -> Mistake? {
 fn refusal(menu: Menu, layers: [Size]) -> Mistake? {
   _ = cook(menu, layers) catch mistake { return mistake }
   none
+}
+
+spec fn is_sound_dish(menu: Menu, dish: Size, up_to: Size) -> Bool {
+  if allowed_singly(menu, dish) returns mixins {
+    every options: List<Size> {
+      if is_set_of(options, mixins) and options.size <= up_to { is_sound(menu, dish, options) }
+    }
+  }
+}
+
+// If the menu allows this order, it's served, and the same wherever one of its mixins is moved.
+spec fn is_sound(menu: Menu, dish: Size, options: [Size]) -> Bool {
+  if stack(menu, dish, []) returns plain
+      and stack(menu, dish, options) returns whole
+      and is_allowed(menu, whole) {
+    cook(menu, plain) succeeds and cook(menu, whole) succeeds and is_steady(menu, plain, whole)
+  }
+}
+
+spec fn are_real(menu: Menu, findings: Findings) -> Bool {
+  (every refusal in findings.refusals { is_refused(menu, refusal.order) })
+    and (every _, clash in findings.unranked {
+      is_shown(menu, clash) and clash.passing.changes_contents()
+    })
+    and every _, clash in findings.sequence_only {
+      is_shown(menu, clash) and not clash.passing.changes_contents()
+    }
+}
+
+// `history.record` is proved to fail for each of these reasons.
+spec fn is_refused(menu: Menu, order: Selection) -> Bool {
+  if stack(menu, order.dish, order.options) returns whole {
+    not is_allowed(menu, whole) or cook(menu, whole) fails _
+  }
+}
+
+spec fn is_shown(menu: Menu, clash: Clash) -> Bool {
+  if stack(menu, clash.order.dish, []) returns plain
+      and stack(menu, clash.order.dish, clash.order.options) returns whole {
+    is_allowed(menu, whole) and is_real(menu, plain, whole, clash.passing)
+  }
 }
