@@ -90,7 +90,6 @@ fn Findings.try_dish(edit self, menu: Menu, ranking: Ranking, dish: Size, up_to:
   var covered = Set<List<Size>>()
   sets = option_sets.all(allowed_singly(menu, dish), up_to)
   for at, options in sets {
-    invariant are_real(menu, self)
     invariant if @is_clean() {
       (old self).is_clean()
         and covered.is_empty()

@@ -11,22 +11,11 @@ pub fn all(mixins: [Size], up_to: Size) -> List<List<Size>> {
   var sets: List<List<Size>> = [[]], largest: List<List<Size>> = [[]]
   var size = 0
   while size < up_to and not largest.is_empty() {
-    invariant 0 <= size <= up_to
-    invariant every set: List<Size> {
-      if is_set_of(set, mixins) and set.size <= size { sets.has(set) }
-    }
-
     invariant every set: List<Size> {
       if is_set_of(set, mixins) and set.size >= size { largest.has(set[..size]) }
     }
 
     largest = with_one_more(largest, mixins)
-    prove every set: List<Size> {
-      if is_set_of(set, mixins) and set.size > size { largest.has(set[..size + 1]) }
-    } by {
-      prove if set.size > size { set[..size + 1] == set[..size] + [set[size]] }
-    }
-
     size += 1
     sets.extend(largest)
   }

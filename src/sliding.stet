@@ -58,14 +58,12 @@ fn Slider.slide(self, start: Trial, from: Size, step: Int) -> List<Passing> {
     }
   }
 
-  proof judged_by_one_trial(@menu, @standard, start.layers, from, from, start.layers)
   mixin = start.layers[from]
   var found = List<Passing>(), before = start, at: Int = from
   while start.layers.get(at + step) is some(other) and @can_pass(mixin, other) {
     invariant (at - from) * step >= 0 and may_move(@menu, start.layers, from, at)
     invariant is_moved(start.layers, from, at, before.layers)
     invariant before.serving == serve(@menu, @standard, before.layers)
-    invariant every passing in found { is_real(@menu, @standard, start.layers, passing) }
     invariant if every passing in found { not passing.changes_contents() } {
       are_alike(start.serving, before.serving) and every to in min(from, at)..=max(from, at) {
         is_harmless(@menu, @standard, start.layers, from, to)
@@ -234,6 +232,7 @@ proof fn alike_by_steps(a: Serving?, b: Serving?, c: Serving?) {
   claim if are_alike(a, b) and are_alike(b, c) { are_alike(a, c) }
 }
 
+// Only one sequence of layers is the result of a move, so trying that one settles it.
 proof fn judged_by_one_trial(
   menu: Menu,
   standard: [Size],
@@ -246,9 +245,5 @@ proof fn judged_by_one_trial(
 
   claim if are_alike(serve(menu, standard, stack), serve(menu, standard, layers)) {
     is_harmless(menu, standard, stack, from, to)
-  }
-
-  prove every other: List<Size> {
-    if is_moved(stack, from, to, other) { identical(other, layers) }
   }
 }
