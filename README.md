@@ -8,9 +8,10 @@ instructions, price and kitchen ticket, with the layers behind every line.
     tmp/mixins examples/diner.menu                              # every sample order in the menu
     tmp/mixins examples/diner.menu burger meatless double       # one order: a dish, then its options
     tmp/mixins examples/diner.menu burger bacon double --calls  # and each method that ran
+    tmp/mixins examples/diner.menu --check                      # look for clashes in the whole menu
 
-It exits with 1 for a mistake in the menu or an order, 2 for a wrong command line or a file that
-can't be read, and 3 if output was lost.
+It exits with 1 for a mistake in the menu or an order, or a check that fails, 2 for a wrong command
+line or a file that can't be read, and 3 if output was lost.
 
 ## A menu
 
@@ -125,6 +126,57 @@ the options that changed that one. `SKIP` lines come first, in the standard dish
 then the rest by their numbers. The cook strikes out each skipped or moved step, and then puts in
 the others at their numbers, lowest first.
 
+## Checking a whole menu
+`MENU --check [--up-to N] [DISH...]` takes the named dishes, or else all, once each in layer order.
+On each it tries every set of zero to N mixins (3 by default) that `for` and `excludes` allow, even
+those that come as standard. Smaller sets go first, and then they go in dictionary fashion by layer
+order. Sample orders play no part.
+
+```
+Refused
+  cafe.menu:9:33: can't make burger with no_tomato, bacon: add_before can't find tomato in the list
+
+Unranked
+  no_tomato, bacon in burger with no_tomato, bacon
+    burger > no_tomato > bacon: refused
+    burger > bacon > no_tomato: served
+  happy_hour, coupon in burger with happy_hour, coupon
+    burger > happy_hour > coupon: $3.60
+    burger > coupon > happy_hour: $4.00
+
+Sequence only
+  mayo, ketchup in burger with mayo, ketchup
+
+Orders checked: 42
+```
+- **Refused** has each order that can't be made, unless a listed order of that dish has just some of
+  its options. A dish that's refused with no options counts as one order, and is tried no further.
+  That includes a base that's only there to be extended, so name the dishes that you sell.
+- **Unranked** has pairs that only the file's order decides between, where that matters. In each
+  order, served or not, every mixin is slid up one place at a time, and separately down, until it
+  meets a dish or a mixin that `extends`, `after` or `before` ranks it against, even through layers
+  that the order lacks. A pair is listed if one passing the other changes the price, which
+  ingredients or steps there are or how many, or whether the order can be made. It comes once, with
+  the first order that shows it, today's sequence first, and just the parts that differ. Settle it
+  with `after`, `before` or `excludes`.
+- **Sequence only** has the pairs that only ever rearrange the same ingredients or steps.
+
+It exits with 1 if Refused or Unranked has an entry. It exits with 2, before trying anything, if
+there are over 1,000,000 sets in all, counting for each dish the sets of the mixins that it allows
+singly. `--calls` can't be used with it.
+
+**A clean check promises** that every allowed order of those dishes with up to N options is served,
+and that moving any one of its mixins to another allowed place changes neither its price nor which
+ingredients and steps it has, or how many.
+
+**It doesn't promise** anything about:
+- orders of more than N options, or dishes that weren't checked. Some clashes only show with one
+  more option.
+- moving two or more mixins at once, or moving dishes. A new rule or an edit to the file can do
+  that, so check again after each.
+- the sequence of the ingredients and steps, or which layers a line names.
+- whether a price is the one that you meant, or a ranked pair is the right way around.
+
 ## How sure it is
 Proved, for every menu and order. The proofs start from what the parser read, and don't show that
 the program never crashes or hangs.
@@ -152,13 +204,19 @@ the program never crashes or hangs.
   `#2`, are only tested, by the same cook. So is that a moved step isn't told as a `SKIP` and a
   `STEP`, and that the standard steps have no lines.
 - The charges on a bill add up to the price. Printing them is only tested.
+- If a check finds nothing refused or unranked, its promise holds for every allowed set of up to N
+  of the mixins that the dish allows singly. That no other mixin is in an allowed set is only tested.
+- Each order that a check finds refused is refused. Each pair that it finds is unranked, and one
+  passing the other makes a difference in an allowed order: to its price, its contents or whether
+  it's served under Unranked, and only to its sequence under Sequence only. Which dishes are taken,
+  which order is shown, the counts, the printing and the exit code are only tested.
 
 Checked on every run: neither an order's price nor its standard dish's is below zero, and no
 arithmetic overflows. It's proved that no order is served without that check of its prices.
 
 Only tested: the parser, what a stack's methods compute and which layer `next` and `self` reach, the
 Assembly and Instructions as they're printed, which ticket line an ingredient goes on, and which
-layers a line names. Beside the examples, there are six slow models, on generated menus:
+layers a line names. Beside the examples, there are seven slow models, on generated menus:
 - One gives whole reports and refusals, for menus with inherited dishes, `with`, `for`, `excludes`
   and instructions. The cook follows the step lines too, and gives up if there's anything to guess.
 - One gives the bill when discounts take a subtotal below zero, and nothing else in the report may
@@ -170,3 +228,4 @@ layers a line names. Beside the examples, there are six slow models, on generate
 - One follows who put in each ingredient when options override `patty`, and the line that asks for
   it and its Assembly line have to name them. Like ingredients that can't be told apart are checked
   together.
+- One gives the whole output of a check, for two dishes and five mixins with every kind of rule.
