@@ -205,7 +205,8 @@ the program never crashes or hangs.
   `STEP`, and that the standard steps have no lines.
 - The charges on a bill add up to the price. Printing them is only tested.
 - If a check finds nothing refused or unranked, its promise holds for every allowed set of up to N
-  of the mixins that the dish allows singly. That no other mixin is in an allowed set is only tested.
+  of the mixins that the dish allows singly. That no other mixin is in an allowed set is only
+  tested.
 - Each order that a check finds refused is refused. Each pair that it finds is unranked, and one
   passing the other makes a difference in an allowed order: to its price, its contents or whether
   it's served under Unranked, and only to its sequence under Sequence only. Which dishes are taken,

@@ -89,13 +89,9 @@ fn check_menu(file: MenuFile, loaded: Menu, names: [Name], up_to: Size) -> u8 {
   named = stacking.select_dishes(loaded, names) catch mistake { return file.complain(mistake) }
   dishes = if names.is_empty() { stacking.all_of_kind(loaded, :dish) } else { named }
   findings = check.run(loaded, dishes, up_to) catch check.TooManySets {} {
-    limit = check.max_sets.with_commas()
-    return io.report(
-      exit_too_many_sets,
-      system.unquoted_line(
-        "mixins: there are over {limit} sets of options to try: use a lower --up-to, or name fewer dishes"
-      ),
-    )
+    message = "there are over {check.max_sets.with_commas()} sets of options to try: "
+      + "use a lower --up-to, or name fewer dishes"
+    return io.report(exit_too_many_sets, "mixins: {system.unquoted_line(message)}")
   }
 
   io.write_stdout(check_report.text(loaded, findings, mistake => "{file.complaint(mistake)}"))
