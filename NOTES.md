@@ -1,9 +1,7 @@
 # Notes
 
 ## Open questions
-- Should `--check` slide the standard mixins of a dish that's refused with no options? The ticket
-  slides "each tried order, served or not", but such a dish "is tried no further". For now it's only
-  listed under Refused, and its pairs show once it can be made.
+None.
 
 ## What must always hold
 1. The order in which I tap my options never changes my dish or my price.
@@ -21,6 +19,9 @@
    mixins to another allowed place changes neither its price nor what's in it.
 10. Every finding of `--check` is real: a listed order is refused, and a listed pair is unranked and
     makes a difference.
+11. I'm never served an option without at least one of the things that it's for.
+12. A menu whose `for`s name only dishes gives the same answers as it did before `for` could name a
+    mixin.
 
 ## Other rules
 - The file's order decides between mixins that no rule relates, so moving one can change a dish.
@@ -29,7 +30,10 @@
 - Any mixin can be tapped, and tapping one twice is the same as tapping it once.
 - The sequence of the names after `extends` or `with` means nothing.
 - `after` and `before` hold through layers that an order doesn't have: if a is after b and b is
-  after c, then a is after c.
+  after c, then a is after c. So does the `after` that comes with being `for` a mixin.
+- Two `for`s in one heading are one list, so `for burger for bacon` asks for either, and not both.
+- If a dish comes with a mixin whose `for` names a mixin, and has nothing that it's for, that's the
+  reason given, whatever else is wrong with the order. Only an unknown name is reported first.
 - Money is in dollars and cents. Dividing it rounds to the nearest cent, with halves away from zero.
   Dividing a number rounds toward zero.
 - `==` and `!=` refuse two values of different kinds, unless one is a list. Then the other stands
@@ -70,6 +74,10 @@
 - A sample order that's refused doesn't stop the others.
 - When `--check` slides a standard mixin, it moves in the standard dish too. If that can't be made
   then, the order counts as refused, as it would be if the menu were written that way.
+- `--check` doesn't slide the mixins of a dish that's refused with no options. Its pairs show once
+  it can be made.
+- `--check` tries an option along with what it's for, and counts it toward the limit on each dish
+  that might take one of those. An order that lacks them isn't allowed, so it isn't tried or listed.
 - Under an Unranked pair, a list that's only rearranged is one of the parts that differ.
 - The limit of 1,000,000 sets is counted before anything is cooked, so a dish that can't be cooked
   counts in full. An unknown dish is reported first.
