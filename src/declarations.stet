@@ -28,15 +28,17 @@ pub table Relation | keyword: Str {
   excludes         | "excludes"
 }
 
-// Returns the kind of layer that a relation names, or none if the owner can't have that relation.
-pub table target_kind(owner: Kind, relation: Relation) -> Kind? {
-  :dish  | :extends or :after or :before              => :dish
-  :dish  | :comes_with                                => :mixin
-  :dish  | :only_for or :excludes                     => none
-  :mixin | :extends or :after or :before or :excludes => :mixin
-  :mixin | :only_for                                  => :dish
-  :mixin | :comes_with                                => none
+// Returns the kinds of layer that a relation may name: none if the owner can't have that relation.
+pub table target_kinds(owner: Kind, relation: Relation) -> List<Kind> {
+  :dish  | :extends or :after or :before              => [:dish]
+  :dish  | :comes_with                                => [:mixin]
+  :dish  | :only_for or :excludes                     => []
+  :mixin | :extends or :after or :before or :excludes => [:mixin]
+  :mixin | :only_for                                  => [:dish, :mixin]
+  :mixin | :comes_with                                => []
 }
+
+pub fn any_of(kinds: [Kind]) -> Text { kinds.map(kind => kind.name).join(" or ") }
 
 pub fn parse(source: Str) -> Declarations {
   var input = Reader(source), found = Declarations {}
@@ -98,9 +100,12 @@ fn parse_links(edit input: Reader, owner: Kind) -> List<Link> {
   loop {
     at = input.peek().at
     relation = Relation.all.first_where(relation => input.eat(relation.keyword)) else return links
-    kind = target_kind(owner, relation)
-      else fail Mistake { at, message: "a {owner.name} can't have `{relation.keyword}`" }
-    for target in parse_names(edit input, "a {kind.name}'s name") {
+    kinds = target_kinds(owner, relation)
+    if kinds.is_empty() {
+      fail Mistake { at, message: "a {owner.name} can't have `{relation.keyword}`" }
+    }
+
+    for target in parse_names(edit input, "a {any_of(kinds)}'s name") {
       links.push(Link { relation, target })
     }
   }

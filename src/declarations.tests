@@ -27,6 +27,11 @@ test "a mistake says what's wrong, and where" {
     message: "expected a dish's name, but found `next`",
   }
 
+  expect parse(`mixin a for {}`) fails Mistake {
+    at: 12,
+    message: "expected a dish or mixin's name, but found `\{`",
+  }
+
   expect parse(`dish a { price = $1`) fails Mistake {
     at: 19,
     message: "expected a method's name or `}`, but found the end of the file",

@@ -59,6 +59,7 @@ spec fn follows_heading(layers: [Layer], position: Int, written: declarations.La
       is_linked_as_written(layer, written, other.name, at)
         and (at < position or not says(written, :extends, other.name))
         and (at < position or not says(written, :after, other.name))
+        and (at < position or not says(written, :only_for, other.name))
         and (at > position or not says(written, :before, other.name))
     }
 }
@@ -84,6 +85,7 @@ spec fn says(layer: declarations.Layer, relation: Relation, target: Text) -> Boo
 spec fn goes_above(upper: declarations.Layer, lower: declarations.Layer) -> Bool {
   says(upper, :extends, lower.name.text)
     or says(upper, :after, lower.name.text)
+    or says(upper, :only_for, lower.name.text)
     or says(lower, :before, upper.name.text)
 }
 
@@ -138,19 +140,19 @@ fn Index.targets(self, layer: declarations.Layer, relation: Relation) -> List<Si
   }
 
   layer.links.filter(link => link.relation == relation).map(link => {
-    wanted = declarations.target_kind(layer.kind, relation) else panic("the parser allowed it")
+    wanted = declarations.target_kinds(layer.kind, relation)
     match @by_name.get(link.target.text) {
-      some((position, kind)) if kind == wanted => position
+      some((position, kind)) if wanted.has(kind) => position
       else => fail unknown_layer(wanted, link.target)
     }
   })
 }
 
-pub fn unknown_layer(kind: Kind, name: Name) -> Mistake {
-  Mistake { at: name.at, message: "no {kind.name} is named `{name.text}`" }
+pub fn unknown_layer(kinds: [Kind], name: Name) -> Mistake {
+  Mistake { at: name.at, message: "no {declarations.any_of(kinds)} is named `{name.text}`" }
 }
 
-// No rule orders a dish against a mixin, so listing the dishes first keeps them all beneath.
+// No rule puts a dish above a mixin, so listing the dishes first keeps them all beneath.
 fn arrange(written: [declarations.Layer]) -> List<declarations.Layer> {
   claim if succeeds {
     every layer in written { result.has(layer) }
@@ -190,13 +192,17 @@ fn find_rules(layers: [declarations.Layer]) -> List<List<Size>> {
   }
 
   index = Index.of(layers)
-  var beneath = layers.map(layer => index.targets(layer, :extends) + index.targets(layer, :after))
+  var beneath = layers.map(layer => {
+    index.targets(layer, :extends) + index.targets(layer, :after) + index.targets(layer, :only_for)
+  })
+
   for position, layer in layers {
     invariant beneath.size == layers.size and every upper in 0..layers.size {
       every lower in 0..layers.size {
         beneath[upper].has(lower)
           == (says(layers[upper], :extends, layers[lower].name.text)
             or says(layers[upper], :after, layers[lower].name.text)
+            or says(layers[upper], :only_for, layers[lower].name.text)
             or (lower < position and says(layers[lower], :before, layers[upper].name.text)))
       }
     }

@@ -15,6 +15,14 @@ test "extends, after and before each override the file's order" {
   expect loaded(`mixin m {} dish a extends b {} dish b {}`) == "b a m"
 }
 
+test "a mixin applies after every mixin that it's for" {
+  expect loaded(`mixin a for c, d, b {} mixin b {} mixin c {} mixin z {} dish d {}`) == "d b c a z"
+  expect loaded(`mixin a for b {} mixin b after a {}`)
+    == "the layers have no consistent order: a applies after b, which applies after a"
+  expect loaded(`dish d {} mixin a for d, a {}`)
+    == "the layers have no consistent order: a applies after a"
+}
+
 test "a layer's links follow the layers to their new positions" {
   menu = load(`mixin a extends b for d excludes c {} mixin b {} mixin c {} dish d with c {}`)
   expect menu.names([0, 1, 2, 3]) == ["d", "b", "a", "c"]
@@ -35,6 +43,7 @@ test "a name is defined once, and used as what it is" {
   expect loaded(`dish a { price = $1 price = $2 }`) == "`price` is defined twice"
   expect loaded("ingredient a group g = a group h = g") == "no ingredient is named `g`"
   expect loaded(`mixin a after b {}`) == "no mixin is named `b`"
+  expect loaded(`mixin crispy for bacn {}`) == "no dish or mixin is named `bacn`"
   expect loaded(`mixin a {} dish b extends a {}`) == "no dish is named `a`"
   expect loaded(`ingredient bacon mixin bacon {}`) == "bacon"
 }

@@ -14,6 +14,7 @@ pub spec fn is_ranked(layers: [Layer], lower: Int, upper: Int) -> Bool {
   0 <= lower < upper < layers.size and any near in lower..upper {
     (layers[upper].parents.has(near)
         or layers[upper].after.has(near)
+        or (layers[upper].only_for.has(near) and layers[near].kind == :mixin)
         or layers[near].before.has(upper))
       and (near == lower or is_ranked(layers, lower, near))
   }
@@ -41,7 +42,8 @@ pub fn Ranking.of(layers: [Layer]) -> Ranking {
   Ranking { is_above, layers: proof_only(layers) }
 }
 
-// Whether `extends`, `after` and `before` keep one layer beneath the other, even through others.
+// Whether `extends`, `after`, `before` and being `for` a mixin keep one layer beneath the other,
+// even through others.
 pub fn Ranking.ranks(self, lower: Size, upper: Size) -> Bool {
   claim result == is_ranked(@layers, lower, upper)
 
@@ -51,5 +53,6 @@ pub fn Ranking.ranks(self, lower: Size, upper: Size) -> Bool {
 fn has_rule(layers: [Layer], lower: Size, upper: Size) -> Bool {
   layers[upper].parents.has(lower)
     or layers[upper].after.has(lower)
+    or (layers[upper].only_for.has(lower) and layers[lower].kind == :mixin)
     or layers[lower].before.has(upper)
 }

@@ -60,7 +60,7 @@ spec fn is_first_dish_named(menu: Menu, dish: Size, name: Str) -> Bool {
 
 fn find(menu: Menu, kind: Kind, name: Name) -> Size {
   menu.layers.find_where(layer => layer.kind == kind and layer.name == name.text)
-    else fail unknown_layer(kind, name)
+    else fail unknown_layer([kind], name)
 }
 
 // Returns these dishes once each, in layer order.
@@ -207,7 +207,7 @@ fn positions(flags: [Bool]) -> List<Size> {
   found
 }
 
-// Each layer is on a dish that it's for, and beside none that it excludes.
+// Each layer is with one that it's for, and beside none that it excludes.
 pub spec fn is_allowed(menu: Menu, stack: [Size]) -> Bool {
   every position in stack {
     menu.layers.get(position) is some(layer)
@@ -224,6 +224,7 @@ pub fn objection(menu: Menu, dish: Size, stack: [Size]) -> Text? {
     layer = menu.layers[position]
     if not layer.only_for.is_empty() and not layer.only_for.any(base => stack.has(base)) {
       bases = menu.names(layer.only_for).join(" or ")
+      if is_for_a_mixin(menu, layer) { return "{layer.name} needs {bases}" }
       return "{layer.name} is for {bases}, not {menu.layers[dish].name}"
     }
 
@@ -233,4 +234,8 @@ pub fn objection(menu: Menu, dish: Size, stack: [Size]) -> Text? {
   }
 
   none
+}
+
+fn is_for_a_mixin(menu: Menu, layer: Layer) -> Bool {
+  layer.only_for.any(base => menu.layers[base].kind == :mixin)
 }

@@ -11,6 +11,9 @@ const source = `
   mixin bacon extends grilled {}
   mixin cheesy {}
   mixin vegan excludes cheesy, bacon {}
+  mixin charred for grilled {}
+  mixin melted for cheesy, salad for bacon {}
+  mixin oozing extends melted {}
   `
 
 // Returns the stack of an order such as "burger double", or else why it's refused.
@@ -40,4 +43,17 @@ test "an order that the menu doesn't allow is refused" {
   expect stacked("royale vegan") == "vegan can't be combined with cheesy"
   expect stacked("double") == "no dish is named `double`"
   expect stacked("burger salad") == "no mixin is named `salad`"
+}
+
+test "a mixin is allowed with any one thing that it's for, however that got there" {
+  expect stacked("burger melted bacon") == "burger grilled bacon melted"
+  expect stacked("burger charred double") == "burger grilled double charred"
+  expect stacked("cheeseburger melted") == "burger cheeseburger cheesy melted"
+  expect stacked("salad melted") == "salad melted"
+}
+
+test "a mixin that has nothing it's for is refused, with each name as it's written" {
+  expect stacked("burger charred") == "charred needs grilled"
+  expect stacked(each("burger melted", "burger oozing", "burger grilled melted"))
+    == "melted needs cheesy or salad or bacon"
 }
