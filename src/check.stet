@@ -5,7 +5,7 @@ import ./mistake { Mistake }
 import ./option_sets { is_set_of }
 import ./ranking { Ranking }
 import ./sliding { Passing, Slider, is_real, is_steady }
-import ./stacking { Selection, is_allowed, objection, stack }
+import ./stacking { Selection, is_allowed, objection, stack, unmet_need }
 
 pub const max_sets = 1_000_000
 
@@ -138,8 +138,8 @@ fn has_one_more_than_any(options: [Size], sets: Set<List<Size>>) -> Bool {
 
 fn standard_refusal(menu: Menu, dish: Size) -> Mistake? {
   standard = stack(menu, dish, [])
-  objection(menu, dish, standard).map(message => Mistake { at: none, message })
-    else refusal(menu, standard)
+  reason = unmet_need(menu, dish, standard) else objection(menu, dish, standard)
+  reason.map(message => Mistake { at: none, message }) else refusal(menu, standard)
 }
 
 fn refusal(menu: Menu, layers: [Size]) -> Mistake? {

@@ -52,18 +52,28 @@ pub fn record(menu: Menu, selection: Selection) -> History {
   // Nobody is charged less than nothing, whatever the subtotals were.
   claim if succeeds { result.served().price >= 0 and result.standard().price >= 0 }
 
-  // An order is served just when the menu allows it, and both of those can be cooked.
+  // Nobody is served an option without one of the things that it's for.
+  claim if succeeds {
+    every layer in result.stack {
+      menu.layers[layer].only_for.is_empty()
+        or any base in menu.layers[layer].only_for { result.stack.has(base) }
+    }
+  }
+
+  // An order is served just when the menu allows it, the standard dish has what its own mixins
+  // need, and both can be cooked.
   claim succeeds
     == (stacking.is_allowed(menu, whole)
+      and stacking.has_needs_met(menu, plain)
       and cook(menu, plain) succeeds
       and cook(menu, whole) succeeds)
 
   stack = stacking.stack(menu, selection.dish, selection.options)
-  if stacking.objection(menu, selection.dish, stack) is some(message) {
-    fail Mistake { at: none, message }
-  }
-
   standard = stacking.stack(menu, selection.dish, [])
+  objection = stacking.unmet_need(menu, selection.dish, standard)
+    else stacking.objection(menu, selection.dish, stack)
+  if objection is some(message) { fail Mistake { at: none, message } }
+
   proof stacking.keeps_standard_layers(menu, selection.dish, selection.options)
   prove if every layer in stack { standard.has(layer) } { standard == stack } by {
     same_members_sorted(standard, stack, (x, y) => x < y)

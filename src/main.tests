@@ -777,3 +777,41 @@ test "a menu is refused if an option can't apply after what it's for" with scena
     )
   })
 }
+
+test "a dish that lacks what its own mixin is for is refused, whatever the options" with scenarios {
+  with_tool(() => {
+    write_file("cafe.menu", crispy_cafe + "dish crispy_burger extends burger with crispy \{}")
+    expect run_command("cafe.menu crispy_burger")
+      == refused("mixins: can't make crispy_burger: crispy needs bacon or blt\n")
+    for option in ["bacon", "smoky", "crispy", "mayo", "on_side"] {
+      expect run_command("cafe.menu crispy_burger {option}")
+        == refused("mixins: can't make crispy_burger with {option}: crispy needs bacon or blt\n")
+    }
+  })
+}
+
+const muddled = `
+  dish plain { ingredients = []  price = $1 }
+  dish needy extends plain with rival, crispy {}
+  dish mended extends needy with bacon {}
+  dish stray extends plain with fancy {}
+  mixin picky for mended {}
+  mixin rival excludes crispy {}
+  mixin bacon {}
+  mixin crispy for bacon {}
+  mixin fancy for mended {}
+  `
+
+test "that reason comes before any other, but a dish's other faults don't" with scenarios {
+  with_tool(() => {
+    write_file("menu", muddled)
+    expect run_command("menu needy picky")
+      == refused("mixins: can't make needy with picky: crispy needs bacon\n")
+    expect run_command("menu --check needy").stdout
+      .starts_with("Refused\n  mixins: can't make needy: crispy needs bacon\n")
+    expect run_command("menu mended")
+      == refused("mixins: can't make mended: rival can't be combined with crispy\n")
+    expect run_command("menu stray picky")
+      == refused("mixins: can't make stray with picky: picky is for mended, not stray\n")
+  })
+}

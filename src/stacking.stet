@@ -222,12 +222,7 @@ pub fn objection(menu: Menu, dish: Size, stack: [Size]) -> Text? {
 
   for position in stack {
     layer = menu.layers[position]
-    if not layer.only_for.is_empty() and not layer.only_for.any(base => stack.has(base)) {
-      bases = menu.names(layer.only_for).join(" or ")
-      if is_for_a_mixin(menu, layer) { return "{layer.name} needs {bases}" }
-      return "{layer.name} is for {bases}, not {menu.layers[dish].name}"
-    }
-
+    if lacks_base(layer, stack) { return complaint(menu, dish, layer) }
     if layer.excludes.first_where(rival => stack.has(rival)) is some(rival) {
       return "{layer.name} can't be combined with {menu.layers[rival].name}"
     }
@@ -236,6 +231,44 @@ pub fn objection(menu: Menu, dish: Size, stack: [Size]) -> Text? {
   none
 }
 
+// Each layer whose `for` names a mixin is with one that it's for.
+pub spec fn has_needs_met(menu: Menu, stack: [Size]) -> Bool {
+  every position in stack {
+    menu.layers.get(position) is some(layer)
+      and ((every base in layer.only_for { menu.layers.get(base)?.kind != :mixin })
+        or any base in layer.only_for { stack.has(base) })
+  }
+}
+
+// Returns what a dish's own mixins need and its standard stack lacks. An option might bring that
+// in, but the ticket would have no base, so this is a reason to refuse any order of the dish.
+pub fn unmet_need(menu: Menu, dish: Size, standard: [Size]) -> Text? {
+  claim (result is none) == has_needs_met(menu, standard)
+
+  for position in standard {
+    layer = menu.layers[position]
+    if lacks_base(layer, standard) and is_for_a_mixin(menu, layer) {
+      return complaint(menu, dish, layer)
+    }
+  }
+
+  none
+}
+
+fn lacks_base(layer: Layer, stack: [Size]) -> Bool {
+  not layer.only_for.is_empty() and not layer.only_for.any(base => stack.has(base))
+}
+
 fn is_for_a_mixin(menu: Menu, layer: Layer) -> Bool {
   layer.only_for.any(base => menu.layers[base].kind == :mixin)
+}
+
+// The words for a layer that has nothing it's for.
+fn complaint(menu: Menu, dish: Size, layer: Layer) -> Text {
+  bases = menu.names(layer.only_for).join(" or ")
+  if is_for_a_mixin(menu, layer) {
+    "{layer.name} needs {bases}"
+  } else {
+    "{layer.name} is for {bases}, not {menu.layers[dish].name}"
+  }
 }
