@@ -7,7 +7,7 @@ import ./orders { order_of }
 
 type Food = bun | beef | tofu | ham
 type Member = Int where 0 <= it < 4
-type Relation = extends | after | before
+type Relation = extends | after | before | needs
 data Rule { owner: Member, relation: Relation, target: Member }
 data Link { owner: Member, target: Member }
 
@@ -81,8 +81,15 @@ fn targets(links: [Link?], owner: Int) -> List<Int> {
 fn Family.heading(self, owner: Int, prefix: Str) -> Text {
   @all_rules()
     .filter(rule => rule.owner == owner)
-    .map(rule => " {rule.relation.name} {prefix}{rule.target}")
+    .map(rule => " {rule.relation.keyword(prefix)} {prefix}{rule.target}")
     .join("")
+}
+
+// A dish can't have `for`, so it gets the `after` that goes with one.
+table Relation.keyword(self, prefix: Str) -> Str {
+  :needs | "m" => "for"
+  :needs | _   => "after"
+  _      | _   => @name
 }
 
 // This price comes out differently if a layer runs twice, or out of turn.
@@ -155,17 +162,40 @@ fn Family.brought_in(self, picked: [Int]) -> List<Int> {
   order.filter(member => picked.any(pick => @inherits(pick, member)))
 }
 
-// Returns the layers on top of the base, or none if the menu doesn't allow them together.
-fn Sketch.model_stack(self, dish: Int?, taps: [Int]) -> List<Layer>? {
+// Returns the layers on top of the base.
+fn Sketch.model_stack(self, dish: Int?, taps: [Int]) -> List<Layer> {
   dishes = @dishes.brought_in([dish].filter_map(picked => picked))
   mixins = @mixins.brought_in(dishes.flat_map(n => targets(@comes_with, n)) + taps)
-  for mixin in mixins {
-    homes = targets(@only_for, mixin)
-    if not homes.is_empty() and not dishes.any(n => homes.has(n)) { return none }
-    if mixins.any(other => targets(@excludes, mixin).has(other)) { return none }
+  dishes.map(n => @dish(n)) + mixins.map(n => @mixin(n))
+}
+
+// Returns the names after a mixin's `for`, as they're written.
+fn Sketch.homes(self, mixin: Int) -> List<Text> {
+  needs = @mixins.all_rules().filter(rule => rule.owner == mixin and rule.relation == :needs)
+  needs.map(rule => "m{rule.target}") + targets(@only_for, mixin).map(n => "d{n}")
+}
+
+// Returns each reason that the menu doesn't allow these layers together.
+fn Sketch.objections(self, dish: Str, layers: [Layer]) -> List<Text> {
+  names = layers.map(layer => layer.name)
+  var found = List<Text>()
+  for n in 0..4 {
+    if not names.has("m{n}") { continue }
+    homes = @homes(n)
+    if not homes.is_empty() and not homes.any(home => names.has(home)) {
+      listed = homes.join(" or ")
+      is_for_mixin = homes.any(home => home.starts_with("m"))
+      found.push(
+        if is_for_mixin { "m{n} needs {listed}" } else { "m{n} is for {listed}, not {dish}" }
+      )
+    }
+
+    for rival in targets(@excludes, n) {
+      if names.has("m{rival}") { found.push("m{n} can't be combined with m{rival}") }
+    }
   }
 
-  dishes.map(n => @dish(n)) + mixins.map(n => @mixin(n))
+  found
 }
 
 fn model_cents(layers: [Layer]) -> Int {
@@ -239,8 +269,11 @@ fn cents(amount: Str) -> Int {
 
 // Returns none if the order is refused. With no dish, it orders the base.
 fn report_of(menu: Menu, dish: Int?, taps: [Int]) -> Text? {
-  name = dish.map(n => "d{n}") else "base"
-  if_served(menu, order_of(name + taps.map(tap => " m{tap}").join("")), shows_calls: true)
+  if_served(menu, order_for(dish, taps), shows_calls: true)
+}
+
+fn order_for(dish: Int?, taps: [Int]) -> Order {
+  order_of((dish.map(n => "d{n}") else "base") + taps.map(tap => " m{tap}").join(""))
 }
 
 fn Sketch.check_order(self, menu: Menu, dish: Int?, taps: [Int]) {
@@ -248,11 +281,17 @@ fn Sketch.check_order(self, menu: Menu, dish: Int?, taps: [Int]) {
   expect report_of(menu, dish, taps.reversed()) == served
   expect report_of(menu, dish, Set.of(taps.sorted()).keys()) == served
 
-  allowed = @model_stack(dish, taps)
-  expect (served is none) == (allowed is none)
-  report = served else return
-  layers = allowed else return
-  standard = @model_stack(dish, []) else panic("fewer layers are allowed too")
+  order = order_for(dish, taps)
+  (standard, layers) = (@model_stack(dish, []), @model_stack(dish, taps))
+  unmet = @objections(order.dish.text, standard).filter(reason => reason.contains(" needs "))
+  reasons = if unmet.is_empty() { @objections(order.dish.text, layers) } else { copy unmet }
+  expect (served is none) == not reasons.is_empty()
+  report = for_order(menu, order, shows_calls: true) catch mistake {
+    expect reasons.has(mistake.message)
+    return
+  }
+
+  expect @objections(order.dish.text, standard).is_empty()
   expect report.lines()[1] == "Layers: base" + layers.map(layer => " > {layer.name}").join("")
 
   ingredients = @model_ingredients(layers)
