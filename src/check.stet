@@ -5,7 +5,7 @@ import ./mistake { Mistake }
 import ./option_sets { is_set_of }
 import ./ranking { Ranking }
 import ./sliding { Passing, Slider, is_real, is_steady }
-import ./stacking { Selection, is_allowed, objection, stack, unmet_need }
+import ./stacking { Selection, has_needs_met, is_allowed, lacks_base, objection, stack, unmet_need }
 
 pub const max_sets = 1_000_000
 
@@ -54,21 +54,41 @@ pub fn run(menu: Menu, dishes: [Size], up_to: Size) -> Findings {
 fn check_limit(menu: Menu, dishes: [Size], up_to: Size) {
   var left: Size = max_sets
   for dish in dishes {
-    left -= option_sets.count(allowed_singly(menu, dish).size, up_to, limit: left)
+    left -= option_sets.count(candidates(menu, dish).size, up_to, limit: left)
       else fail TooManySets {}
   }
 }
 
-// One more option never lifts an objection, so no other mixin is in an allowed set.
-fn allowed_singly(menu: Menu, dish: Size) -> List<Size> {
+// Returns the mixins that the dish allows singly, and those that only lack another that it might
+// allow. More options lift no other objection, so no other mixin is in an allowed set.
+fn candidates(menu: Menu, dish: Size) -> List<Size> {
   claim every mixin in 0..menu.layers.size {
-    if menu.layers[mixin].kind == :mixin and is_allowed(menu, stack(menu, dish, [mixin])) {
+    if menu.layers[mixin].kind == :mixin
+        and has_needs_met(menu, stack(menu, dish, []))
+        and is_allowed(menu, stack(menu, dish, [mixin])) {
       result.has(mixin)
     }
   }
 
-  stacking.all_of_kind(menu, :mixin)
-    .filter(mixin => objection(menu, dish, stack(menu, dish, [mixin])) is none)
+  if unmet_need(menu, dish, stack(menu, dish, [])) is not none { return [] }
+
+  // A mixin applies after what it's for, so those are settled by the time that it's reached.
+  mixins = stacking.all_of_kind(menu, :mixin)
+  var is_candidate = menu.layers.map(layer => layer.kind == :mixin)
+  for mixin in mixins {
+    if is_hopeless(menu, stack(menu, dish, [mixin]), is_candidate) { is_candidate[mixin] = false }
+  }
+
+  mixins.filter(mixin => is_candidate[mixin])
+}
+
+// Whether this stack has an objection that adding candidates wouldn't lift.
+fn is_hopeless(menu: Menu, layers: [Size], is_candidate: [Bool]) -> Bool {
+  layers.any(position => {
+    layer = menu.layers[position]
+    layer.excludes.any(rival => layers.has(rival))
+      or (lacks_base(layer, layers) and not layer.only_for.any(base => is_candidate[base]))
+  })
 }
 
 fn Findings.try_dish(edit self, menu: Menu, ranking: Ranking, dish: Size, up_to: Size) {
@@ -86,9 +106,10 @@ fn Findings.try_dish(edit self, menu: Menu, ranking: Ranking, dish: Size, up_to:
   standard = stack(menu, dish, [])
   slider = Slider { menu, ranking, standard }
 
-  // These are the sets that are listed, and those that have all the options of one that is.
+  // These are the sets that are listed, and those that have all the options of one that is. That
+  // includes sets that aren't allowed, since one more option may bring in what they lack.
   var covered = Set<List<Size>>()
-  sets = option_sets.all(allowed_singly(menu, dish), up_to)
+  sets = option_sets.all(candidates(menu, dish), up_to)
   for at, options in sets {
     invariant if @is_clean() {
       (old self).is_clean()
@@ -96,13 +117,13 @@ fn Findings.try_dish(edit self, menu: Menu, ranking: Ranking, dish: Size, up_to:
         and every done in sets[..at] { is_sound(menu, dish, done) }
     }
 
+    is_covered = has_one_more_than_any(options, covered)
+    if is_covered { covered.add(options) }
     layers = stack(menu, dish, options)
     if objection(menu, dish, layers) is not none { continue }
     order = Selection { dish, options }
     @order_count += 1
-    if has_one_more_than_any(options, covered) {
-      covered.add(options)
-    } else if refusal(menu, layers) is some(mistake) {
+    if not is_covered and refusal(menu, layers) is some(mistake) {
       covered.add(options)
       @refusals.push(Refusal { order, mistake })
     }
@@ -148,7 +169,7 @@ fn refusal(menu: Menu, layers: [Size]) -> Mistake? {
 }
 
 spec fn is_sound_dish(menu: Menu, dish: Size, up_to: Size) -> Bool {
-  if allowed_singly(menu, dish) returns mixins {
+  if candidates(menu, dish) returns mixins {
     every options: List<Size> {
       if is_set_of(options, mixins) and options.size <= up_to { is_sound(menu, dish, options) }
     }

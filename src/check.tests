@@ -31,6 +31,29 @@ test "options are compared as they're tapped, and not with what they inherit" {
     == ["soup coupon", "soup member"]
 }
 
+test "an option is tried with what it's for, however that gets there, and not without" {
+  expect refused_orders(`
+    dish soup { ingredients = []  price = $1 }
+    mixin a {}
+    mixin b for a {}
+    mixin coupon for b { price = next - $2 }
+    mixin c extends b {}
+    `)
+    == ["soup a b coupon", "soup a coupon c"]
+}
+
+test "a listed order covers a larger one, even if no order between them is allowed" {
+  expect refused_orders(`
+    dish soup { ingredients = []  price = $1 }
+    mixin coupon { price = next - $2 }
+    mixin a {}
+    mixin b {}
+    mixin x extends a for b {}
+    mixin y extends b for a {}
+    `)
+    == ["soup coupon"]
+}
+
 // Each dish allows that many mixins. None can be made, so their sets are only counted.
 fn menu_allowing(counts: [Size]) -> Menu {
   var source = ""
@@ -47,4 +70,21 @@ test "the limit is 1,000,000 sets for all the dishes, of the mixins that each al
   expect counts.sum(count => 1 << count) == 1_000_000
   expect check_all(menu_allowing(counts), 99).order_count == 7
   expect check_all(menu_allowing(counts + [0]), 99) fails TooManySets {}
+}
+
+test "an option counts toward the limit on just the dishes that might take what it's for" {
+  extras = List.filled_by(19, n => "mixin extra{n} for crispy \{}\n").join("")
+  menu = load(
+    extras + `
+      dish burger {}
+      dish salad {}
+      dish veggie extends burger with meatless {}
+      dish needy extends burger with crispy {}
+      mixin bacon for burger {}
+      mixin crispy for bacon {}
+      mixin meatless excludes bacon {}
+      `
+  )
+  expect run(menu, [0], 99) fails TooManySets {}
+  expect run(menu, [1, 2, 3], 99).order_count == 3
 }

@@ -10,7 +10,7 @@ type Food = bun | ham | egg
 type Step = toast | wrap
 type Mixin = Int where 0 <= it < 5
 type Dish = Int where 0 <= it < 2
-type Relation = extends | after | before
+type Relation = extends | after | before | needs
 type Recipe = nothing | top_with(Food) | leave_out(Food) | double(Food) | put_after(Food, Food)
 type Chore = nothing | end_with(Step) | skip(Step)
 type Charge = nothing | add_two | take_three | twice
@@ -20,7 +20,7 @@ data Rule { relation: Relation, one: Mixin, other: Mixin }
 
 data Sketch {
   bodies: [(Recipe, Chore, Charge); 5],
-  rules: [Rule?; 3],
+  rules: [Rule?; 4],
   comes_with: [(Dish, Mixin)?; 3],
   only_for: (Mixin, Dish)?,
   excludes: (Mixin, Mixin)?,
@@ -56,6 +56,7 @@ fn Sketch.source(self) -> Text {
     source.add("mixin m{n}")
     for lower in @beneath(n, [:extends]) { source.add(" extends m{lower}") }
     for lower in @beneath(n, [:after]) { source.add(" after m{lower}") }
+    for lower in @beneath(n, [:needs]) { source.add(" for m{lower}") }
     for upper in 0..5 {
       if @beneath(upper, [:before]).has(n) { source.add(" before m{upper}") }
     }
@@ -136,8 +137,14 @@ fn Sketch.stack(self, dish: Int, options: [Int]) -> List<Int> {
 }
 
 fn Sketch.allows(self, dish: Int, mixins: [Int]) -> Bool {
-  not (@only_for is some((mixin, home)) and mixins.has(mixin) and home != dish)
+  mixins.all(mixin => @has_home(dish, mixins, mixin))
     and not (@excludes is some((one, rival)) and mixins.has(one) and mixins.has(rival))
+}
+
+fn Sketch.has_home(self, dish: Int, mixins: [Int], mixin: Int) -> Bool {
+  var is_there = @beneath(mixin, [:needs]).map(other => mixins.has(other))
+  if @only_for is some((owner, home)) and owner == mixin { is_there.push(home == dish) }
+  is_there.is_empty() or is_there.has(true)
 }
 
 fn Sketch.serve(self, dish: Int, mixins: [Int]) -> Meal? {

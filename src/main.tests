@@ -815,3 +815,36 @@ test "that reason comes before any other, but a dish's other faults don't" with 
       == refused("mixins: can't make stray with picky: picky is for mended, not stray\n")
   })
 }
+
+test "--check tries an option with what it's for, and doesn't slide it past that" with scenarios {
+  with_tool(() => {
+    write_file(
+      "menu",
+      `
+        dish burger { ingredients = []  price = $6 }
+        dish crispy_burger extends burger with crispy {}
+        mixin crispy for bacon { price = next * 2 }
+        mixin bacon { price = next + $1 }
+        mixin coupon { price = next - $2 }
+        `,
+    )
+    expect run_command("menu --check") == CommandResult {
+      exit_code: 1,
+      stdout: """
+        Refused
+          mixins: can't make crispy_burger: crispy needs bacon
+
+        Unranked
+          crispy, coupon in burger with bacon, crispy, coupon
+            burger > bacon > crispy > coupon: $12.00
+            burger > bacon > coupon > crispy: $10.00
+
+        Sequence only
+          (none)
+
+        Orders checked: 7
+
+        """,
+    }
+  })
+}

@@ -255,7 +255,7 @@ pub fn unmet_need(menu: Menu, dish: Size, standard: [Size]) -> Text? {
   none
 }
 
-fn lacks_base(layer: Layer, stack: [Size]) -> Bool {
+pub fn lacks_base(layer: Layer, stack: [Size]) -> Bool {
   not layer.only_for.is_empty() and not layer.only_for.any(base => stack.has(base))
 }
 
