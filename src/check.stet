@@ -2,10 +2,12 @@
 import ./interpreter { cook }
 import ./menu { Menu }
 import ./mistake { Mistake }
-import ./option_sets { is_set_of }
+import ./option_sets
 import ./ranking { Ranking }
 import ./sliding { Passing, Slider, is_real, is_steady }
-import ./stacking { Selection, has_needs_met, is_allowed, lacks_base, objection, stack, unmet_need }
+import ./stacking {
+  Selection, are_mixins, has_needs_met, is_allowed, lacks_base, objection, rises, stack, unmet_need,
+}
 
 pub const max_sets = 1_000_000
 
@@ -62,11 +64,9 @@ fn check_limit(menu: Menu, dishes: [Size], up_to: Size) {
 // Returns the mixins that the dish allows singly, and those that only lack another that it might
 // allow. More options lift no other objection, so no other mixin is in an allowed set.
 fn candidates(menu: Menu, dish: Size) -> List<Size> {
-  claim every mixin in 0..menu.layers.size {
-    if menu.layers[mixin].kind == :mixin
-        and has_needs_met(menu, stack(menu, dish, []))
-        and is_allowed(menu, stack(menu, dish, [mixin])) {
-      result.has(mixin)
+  claim if has_needs_met(menu, stack(menu, dish, [])) {
+    every at, layer in menu.layers {
+      if layer.kind == :mixin { result.has(at) or is_ruled_out(menu, dish, at) }
     }
   }
 
@@ -76,7 +76,18 @@ fn candidates(menu: Menu, dish: Size) -> List<Size> {
   mixins = stacking.all_of_kind(menu, :mixin)
   var is_candidate = menu.layers.map(layer => layer.kind == :mixin)
   for mixin in mixins {
-    if is_hopeless(menu, stack(menu, dish, [mixin]), is_candidate) { is_candidate[mixin] = false }
+    invariant is_candidate.size == menu.layers.size
+    invariant every at, layer in menu.layers {
+      if layer.kind == :mixin { is_candidate[at] or is_ruled_out(menu, dish, at) }
+    }
+
+    if is_hopeless(menu, stack(menu, dish, [mixin]), is_candidate) {
+      prove every options: List<Size> { is_without(menu, dish, options, mixin) } by {
+        hopeless_is_left_out(menu, dish, options, mixin, is_candidate)
+      }
+
+      is_candidate[mixin] = false
+    }
   }
 
   mixins.filter(mixin => is_candidate[mixin])
@@ -169,10 +180,23 @@ fn refusal(menu: Menu, layers: [Size]) -> Mistake? {
 }
 
 spec fn is_sound_dish(menu: Menu, dish: Size, up_to: Size) -> Bool {
-  if candidates(menu, dish) returns mixins {
-    every options: List<Size> {
-      if is_set_of(options, mixins) and options.size <= up_to { is_sound(menu, dish, options) }
+  every options: List<Size> {
+    if rises(options) and are_mixins(menu, options) and options.size <= up_to {
+      is_sound(menu, dish, options)
     }
+  }
+}
+
+// No allowed order of the dish has this mixin.
+spec fn is_ruled_out(menu: Menu, dish: Size, mixin: Int) -> Bool {
+  every options: List<Size> { is_without(menu, dish, options, mixin) }
+}
+
+spec fn is_without(menu: Menu, dish: Size, options: [Size], mixin: Int) -> Bool {
+  if stack(menu, dish, options) returns whole
+      and are_mixins(menu, options)
+      and is_allowed(menu, whole) {
+    every layer in whole { layer != mixin }
   }
 }
 
@@ -181,7 +205,10 @@ spec fn is_sound(menu: Menu, dish: Size, options: [Size]) -> Bool {
   if stack(menu, dish, []) returns plain
       and stack(menu, dish, options) returns whole
       and is_allowed(menu, whole) {
-    cook(menu, plain) succeeds and cook(menu, whole) succeeds and is_steady(menu, plain, whole)
+    has_needs_met(menu, plain)
+      and cook(menu, plain) succeeds
+      and cook(menu, whole) succeeds
+      and is_steady(menu, plain, whole)
   }
 }
 
@@ -206,5 +233,42 @@ spec fn is_shown(menu: Menu, clash: Clash) -> Bool {
   if stack(menu, clash.order.dish, []) returns plain
       and stack(menu, clash.order.dish, clash.order.options) returns whole {
     is_allowed(menu, whole) and is_real(menu, plain, whole, clash.passing)
+  }
+}
+
+// The objection to a hopeless mixin is still there in any order that has it.
+proof fn hopeless_is_left_out(
+  menu: Menu,
+  dish: Size,
+  options: [Size],
+  mixin: Size,
+  is_candidate: [Bool],
+) {
+  require is_candidate.size == menu.layers.size and every at, layer in menu.layers {
+    if layer.kind == :mixin { is_candidate[at] or is_without(menu, dish, options, at) }
+  }
+
+  claim if stack(menu, dish, [mixin]) returns single
+      and is_hopeless(menu, single, is_candidate) returns true {
+    is_without(menu, dish, options, mixin)
+  }
+
+  if stack(menu, dish, [mixin]) returns single
+      and stack(menu, dish, options) returns whole
+      and are_mixins(menu, options)
+      and is_allowed(menu, whole)
+      and whole.has(mixin) {
+    stacking.extends_single(menu, dish, options, mixin)
+    prove every layer in single { whole.has(layer) }
+    prove every layer in whole { is_candidate[layer] or single.has(layer) }
+    prove every layer in single {
+      every rival in menu.layers[layer].excludes { not single.has(rival) }
+    }
+
+    prove every layer in single {
+      menu.layers[layer].only_for.is_empty() or any base in menu.layers[layer].only_for {
+        single.has(base) or is_candidate.get(base) == true
+      }
+    }
   }
 }

@@ -12,7 +12,7 @@ pub data Menu {
   layers: List<Layer>,
   foods: Map<Text, Value>,  // what the name of each ingredient and group stands for
   samples: List<Order>,
-} where parents_come_first(layers)
+} where parents_come_first(layers) and parents_share_kind(layers)
 
 pub data Layer {
   kind: Kind,
@@ -28,6 +28,10 @@ pub data Layer {
 
 pub fn parents_come_first(layers: [Layer]) -> Bool {
   every i in 0..layers.size { layers[i].parents.all(parent => parent < i) }
+}
+
+pub fn parents_share_kind(layers: [Layer]) -> Bool {
+  layers.all(layer => layer.parents.all(parent => layers.get(parent)?.kind == layer.kind))
 }
 
 pub fn load(source: Str) -> Menu { build(declarations.parse(source)) }
@@ -148,6 +152,20 @@ fn Index.targets(self, layer: declarations.Layer, relation: Relation) -> List<Si
   })
 }
 
+// Returns the layers that this one's own heading puts beneath it.
+fn Index.lowers(self, layer: declarations.Layer) -> List<Size> {
+  claim if succeeds {
+    every at, other in @layers {
+      result.has(at)
+        == (says(layer, :extends, other.name.text)
+          or says(layer, :after, other.name.text)
+          or says(layer, :only_for, other.name.text))
+    }
+  }
+
+  @targets(layer, :extends) + @targets(layer, :after) + @targets(layer, :only_for)
+}
+
 pub fn unknown_layer(kinds: [Kind], name: Name) -> Mistake {
   Mistake { at: name.at, message: "no {declarations.any_of(kinds)} is named `{name.text}`" }
 }
@@ -192,10 +210,7 @@ fn find_rules(layers: [declarations.Layer]) -> List<List<Size>> {
   }
 
   index = Index.of(layers)
-  var beneath = layers.map(layer => {
-    index.targets(layer, :extends) + index.targets(layer, :after) + index.targets(layer, :only_for)
-  })
-
+  var beneath = layers.map(layer => index.lowers(layer))
   for position, layer in layers {
     invariant beneath.size == layers.size and every upper in 0..layers.size {
       every lower in 0..layers.size {

@@ -1,6 +1,6 @@
 // Works out which layers an order has. A stack lists them from the bottom up.
 import ./declarations { Kind, Order }
-import ./menu { Layer, Menu, parents_come_first, unknown_layer }
+import ./menu { Layer, Menu, parents_come_first, parents_share_kind, unknown_layer }
 import ./reader { Name }
 
 // An order with nothing left of the sequence of its taps.
@@ -70,6 +70,8 @@ pub fn select_dishes(menu: Menu, names: [Name]) -> List<Size> {
 }
 
 pub fn all_of_kind(menu: Menu, kind: Kind) -> List<Size> {
+  claim every at, layer in menu.layers { result.has(at) == (layer.kind == kind) }
+
   positions(menu.layers.map(layer => layer.kind == kind))
 }
 
@@ -119,6 +121,51 @@ pub proof fn keeps_standard_layers(menu: Menu, dish: Size, options: [Size]) {
   if stack(menu, dish, []) returns standard and stack(menu, dish, options) returns whole {
     inherited_in_both(menu.layers, standard, whole, 0)
   }
+}
+
+// An order has all that any one of its mixins brings in alone, and no dish besides.
+pub proof fn extends_single(menu: Menu, dish: Size, options: [Size], mixin: Size) {
+  claim if stack(menu, dish, [mixin]) returns single
+      and stack(menu, dish, options) returns whole
+      and are_mixins(menu, options)
+      and whole.has(mixin) {
+    (every layer in single { whole.has(layer) })
+      and every layer in whole { menu.layers[layer].kind == :mixin or single.has(layer) }
+  }
+
+  if stack(menu, dish, [mixin]) returns single
+      and stack(menu, dish, options) returns whole
+      and are_mixins(menu, options)
+      and whole.has(mixin) {
+    inherited_in_both(menu.layers, single, whole, 0)
+    same_dishes(menu.layers, single, whole, 0)
+  }
+}
+
+pub spec fn are_mixins(menu: Menu, options: [Size]) -> Bool {
+  every option in options { menu.layers.get(option)?.kind == :mixin }
+}
+
+proof fn same_dishes(layers: [Layer], part: [Size], whole: [Size], lowest: Int) {
+  require parents_come_first(layers) and parents_share_kind(layers)
+  require every layer in whole { layer < layers.size }
+  require every layer in whole {
+    layers[layer].kind == :mixin
+      or part.has(layer)
+      or any child in whole { layers[child].parents.has(layer) }
+  }
+
+  require every layer in part {
+    layer < layers.size and every parent in layers[layer].parents { part.has(parent) }
+  }
+
+  decreases layers.size - lowest
+
+  claim every layer in whole {
+    layer < lowest or layers[layer].kind == :mixin or part.has(layer)
+  }
+
+  if lowest < layers.size { same_dishes(layers, part, whole, lowest + 1) }
 }
 
 proof fn inherited_in_both(layers: [Layer], part: [Size], whole: [Size], lowest: Int) {
