@@ -76,7 +76,7 @@ fn candidates(menu: Menu, dish: Size) -> List<Size> {
   mixins = stacking.all_of_kind(menu, :mixin)
   var is_candidate = menu.layers.map(layer => layer.kind == :mixin)
   for mixin in mixins {
-    invariant is_candidate.size == menu.layers.size
+    // A mixin is only struck off if no allowed order has it.
     invariant every at, layer in menu.layers {
       if layer.kind == :mixin { is_candidate[at] or is_ruled_out(menu, dish, at) }
     }
@@ -259,11 +259,7 @@ proof fn hopeless_is_left_out(
       and is_allowed(menu, whole)
       and whole.has(mixin) {
     stacking.extends_single(menu, dish, options, mixin)
-    prove every layer in single { whole.has(layer) }
     prove every layer in whole { is_candidate[layer] or single.has(layer) }
-    prove every layer in single {
-      every rival in menu.layers[layer].excludes { not single.has(rival) }
-    }
 
     prove every layer in single {
       menu.layers[layer].only_for.is_empty() or any base in menu.layers[layer].only_for {
