@@ -12,12 +12,12 @@ expect_check() {
   }
 }
 
-# Writes a menu of this many dishes and mixins, and gives each mixin this body.
+# Writes a menu of this many dishes and mixins, and gives each mixin this body and any heading.
 write_menu() {
-  awk -v dishes="$1" -v mixins="$2" -v body="$3" 'BEGIN {
+  awk -v dishes="$1" -v mixins="$2" -v body="$3" -v heading="${4-}" 'BEGIN {
     print "ingredient bun, ham"
     for (i = 0; i < dishes; i++) print "dish d" i " { ingredients = [bun, ham, bun]  price = $1 }"
-    for (i = 0; i < mixins; i++) print "mixin m" i " { " body " }"
+    for (i = 0; i < mixins; i++) print "mixin m" i " " heading " { " body " }"
   }' > big.menu
 }
 
@@ -32,3 +32,11 @@ expect_check 1 'Orders checked: 998992' --up-to 2
 write_menu 1 1414 'price = next - $1'
 expect_check 2 '' --up-to 2
 grep -qF -- --up-to err
+
+# Options that are for another count toward the limit, and are only tried with it.
+write_menu 1 1412 'price = next + $1' 'for bacon'
+echo 'mixin bacon {}' >> big.menu
+expect_check 0 'Orders checked: 1414' --up-to 2
+
+echo 'mixin crispy for bacon {}' >> big.menu
+expect_check 2 '' --up-to 2
