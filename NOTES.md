@@ -76,8 +76,8 @@ None.
   then, the order counts as refused, as it would be if the menu were written that way.
 - `--check` doesn't slide the mixins of a dish that's refused with no options. Its pairs show once
   it can be made.
-- `--check` tries an option along with what it's for, and counts it toward the limit on each dish
-  that might take one of those. An order that lacks them isn't allowed, so it isn't tried or listed.
+- `--check` doesn't list or count an order that lacks what an option is for, since it isn't allowed.
+  So an option that no order can have goes unreported.
 - Under an Unranked pair, a list that's only rearranged is one of the parts that differ.
 - The limit of 1,000,000 sets is counted before anything is cooked, so a dish that can't be cooked
   counts in full. An unknown dish is reported first.

@@ -80,11 +80,26 @@ characters.
 | `extends a, b` | It brings in those layers, and applies after them. Dishes extend dishes, and mixins mixins. |
 | `after a, b` or `before a, b` | It applies after or before those, without bringing them in. |
 | `with a, b` | This dish comes with those mixins as standard. |
-| `for a, b` | This mixin only goes on those dishes, or ones that extend them. |
+| `for a, b` | This mixin is only allowed in an order that has one of those dishes or mixins, and applies after them. |
 | `excludes a, b` | This mixin can't be in one order with those. |
 
 Dishes apply before mixins. Whenever the rules leave a choice of what applies next, it's the layer
 that's written first in the file.
+
+`for` can name dishes and mixins in any mix, so an option can be for another option:
+
+```
+mixin crispy for bacon { ... }
+mixin on_side for mayo, ketchup { ... }
+mixin extra_crispy for blt, crispy { ... }
+```
+- Any one of them will do, whether it was tapped, inherited or comes as standard. `for` never brings
+  one in.
+- The mixin applies after every mixin that its `for` names, just as if it said `after` too.
+- An order with none of them is refused: `can't make burger with on_side: on_side needs mayo or
+  ketchup`. If the `for` names only dishes, the reason reads `double is for burger, not salad`.
+- A dish that comes with such a mixin, but with nothing that it's for, is refused whatever the
+  options, even one that would bring in what's missing.
 
 A layer's body is methods, written `name = expression`. The kiosk calls `ingredients`, `price` and
 `instructions`, which is empty unless a layer defines it. Any other method is yours to call.
@@ -130,7 +145,8 @@ the others at their numbers, lowest first.
 `MENU --check [--up-to N] [DISH...]` takes the named dishes, or else all, once each in layer order.
 On each it tries every set of zero to N mixins (3 by default) that `for` and `excludes` allow, even
 those that come as standard. Smaller sets go first, and then they go in dictionary fashion by layer
-order. Sample orders play no part.
+order. Sample orders play no part. So `crispy for bacon` is tried in just the sets that bring in
+bacon, or on a dish that comes with it.
 
 ```
 Refused
@@ -154,8 +170,8 @@ Orders checked: 42
   That includes a base that's only there to be extended, so name the dishes that you sell.
 - **Unranked** has pairs that only the file's order decides between, where that matters. In each
   order, served or not, every mixin is slid up one place at a time, and separately down, until it
-  meets a dish or a mixin that `extends`, `after` or `before` ranks it against, even through layers
-  that the order lacks. A pair is listed if one passing the other changes the price, which
+  meets a dish or a mixin that `extends`, `after`, `before` or `for` ranks it against, even through
+  layers that the order lacks. A pair is listed if one passing the other changes the price, which
   ingredients or steps there are or how many, or whether the order can be made. It comes once, with
   the first order that shows it, today's sequence first, and just the parts that differ. Settle it
   with `after`, `before` or `excludes`.
@@ -163,7 +179,7 @@ Orders checked: 42
 
 It exits with 1 if Refused or Unranked has an entry. It exits with 2, before trying anything, if
 there are over 1,000,000 sets in all, counting for each dish the sets of the mixins that it allows
-singly. `--calls` can't be used with it.
+singly, or that only lack another mixin which is counted. `--calls` can't be used with it.
 
 **A clean check promises** that every allowed order of those dishes with up to N options is served,
 and that moving any one of its mixins to another allowed place changes neither its price nor which
@@ -182,15 +198,17 @@ Proved, for every menu and order. The proofs start from what the parser read, an
 the program never crashes or hangs.
 - Two orders that tap the same options are both refused, or both get the same report, whatever the
   sequence. The words of a refusal may differ.
-- A menu that loads has every layer that was written, placed as its `extends`, `after` and `before`
-  ask, and linked to just the layers that its `extends`, `with`, `for` and `excludes` name. The
-  search for that order gives up only on rules that really go in a circle, and settles a tie for the
-  layer that it was given first. That it's given the dishes and then the mixins, each in the file's
-  order, is only tested, as is that a sound menu loads.
+- A menu that loads has every layer that was written, placed as its `extends`, `after`, `before` and
+  `for` ask, and linked to just the layers that its `extends`, `with`, `for` and `excludes` name.
+  The search for that order gives up only on rules that really go in a circle, and settles a tie for
+  the layer that it was given first. That it's given the dishes and then the mixins, each in the
+  file's order, is only tested, as is that a sound menu loads.
 - An order's stack has each layer once, in the menu's one order. It has the dish, the options and
   all that they inherit or that the dish comes with, and nothing else.
-- An order of known names is served just when `for` and `excludes` allow its stack, and both it and
-  its standard dish can be cooked.
+- No order is served with a mixin that has a `for` and none of the layers that it names.
+- An order of known names is served just when `for` and `excludes` allow its stack, its standard
+  dish meets each `for` of its own that names a mixin, and both can be cooked. Which reason a
+  refusal gives, and its words, are only tested.
 - No method of a layer runs twice in one cooking, however often it's called. A report takes several
   cookings, to trace its lines. What's served and its price come from one, of the order's whole
   stack.
@@ -205,8 +223,7 @@ the program never crashes or hangs.
   `STEP`, and that the standard steps have no lines.
 - The charges on a bill add up to the price. Printing them is only tested.
 - If a check finds nothing refused or unranked, its promise holds for every allowed set of up to N
-  of the mixins that the dish allows singly. That no other mixin is in an allowed set is only
-  tested.
+  mixins, including those that are only allowed together.
 - Each order that a check finds refused is refused. Each pair that it finds is unranked, and one
   passing the other makes a difference in an allowed order: to its price, its contents or whether
   it's served under Unranked, and only to its sequence under Sequence only. Which dishes are taken,
