@@ -194,47 +194,56 @@ ingredients and steps it has, or how many.
 - whether a price is the one that you meant, or a ranked pair is the right way around.
 
 ## How sure it is
-Proved, for every menu and order. The proofs start from what the parser read, and don't show that
-the program never crashes or hangs.
-- Two orders that tap the same options are both refused, or both get the same report, whatever the
-  sequence. The words of a refusal may differ.
+These rules are proved, for every menu and order. The proofs start from the menu and the order as
+they were read, and stop before the printing. They don't show that the program never crashes or
+hangs. The standard dish is the dish with no options.
+
+Menus and orders:
+- Tapping the same options in another sequence gives the same report, or is refused too. The words
+  of a refusal may differ.
 - A menu that loads has every layer that was written, placed as its `extends`, `after`, `before` and
-  `for` ask, and linked to just the layers that its `extends`, `with`, `for` and `excludes` name.
-  The search for that order gives up only on rules that really go in a circle, and settles a tie for
-  the layer that it was given first. That it's given the dishes and then the mixins, each in the
-  file's order, is only tested, as is that a sound menu loads.
-- An order's stack has each layer once, in the menu's one order. It has the dish, the options and
-  all that they inherit or that the dish comes with, and nothing else.
-- No order is served with a mixin that has a `for` and none of the layers that it names.
-- An order of known names is served just when `for` and `excludes` allow its stack, its standard
-  dish meets each `for` of its own that names a mixin, and both can be cooked. Which reason a
-  refusal gives, and its words, are only tested.
-- No method of a layer runs twice in one cooking, however often it's called. A report takes several
-  cookings, to trace its lines. What's served and its price come from one, of the order's whole
-  stack.
-- The ticket's ingredient lines are one for each of a set of changes. Applied to what the standard
-  stack cooks, those changes give exactly what the order's whole stack cooks. No two of them
-  disagree about an item, and the standard ingredients have none. The words for a change and the
-  printing of the lines are only tested, by a stand-in cook who reads the printed ticket.
-- The ticket's step lines are one for each step to skip, in the standard dish's sequence, and then
-  one for each to put in, by number. Striking out the skipped and moved steps and putting in the
-  others gives exactly the steps that the order's whole stack cooks. The words for a line, with its
-  `#2`, are only tested, by the same cook. So is that a moved step isn't told as a `SKIP` and a
-  `STEP`, and that the standard steps have no lines.
-- The charges on a bill add up to the price. Printing them is only tested.
+  `for` ask. Each keeps just the `extends`, `with`, `for` and `excludes` that were written for it.
+- Rules are only refused as contradictory if they really go in a circle. It's only tested that a
+  sound menu loads, and that dishes go first and ties follow the file.
+- An order has each of its layers once, in the menu's one order. They are the dish, the options, the
+  mixins that the dish comes with and all that those inherit, and nothing else.
+- A mixin that has a `for` is never served without at least one of the layers that it names. That's
+  about layers and not ingredients: `crispy for bacon` is still served if another option takes the
+  bacon off.
+- An order of known names is served if, and only if, `for` and `excludes` allow it, and both it and
+  its standard dish can be cooked. The exception is a dish that lacks what its own mixin is for,
+  which is always refused. Which reason a refusal gives is only tested.
+- What's served and its price come from one cooking of all the order's layers. In a cooking, no
+  method of a layer runs twice, however often it's called.
+
+Tickets and bills:
+- The changes on the ticket's ingredient lines turn the standard dish's ingredients into exactly the
+  order's. No two lines disagree about an item, and an order with the standard ingredients has none.
+- Striking out the ticket's skipped and moved steps, and putting in the others at their numbers,
+  turns the standard dish's steps into exactly the order's. The skips come first, in the standard
+  dish's sequence, and then the rest by number. It's only tested that a moved step isn't told as a
+  `SKIP` and a `STEP`, and that an order with the standard steps has no step lines.
+- The charges on a bill add up to the price. How it's split among them is only tested.
+
+Checks:
 - If a check finds nothing refused or unranked, its promise holds for every allowed set of up to N
-  mixins, including those that are only allowed together.
-- Each order that a check finds refused is refused. Each pair that it finds is unranked, and one
-  passing the other makes a difference in an allowed order: to its price, its contents or whether
-  it's served under Unranked, and only to its sequence under Sequence only. Which dishes are taken,
-  which order is shown, the counts, the printing and the exit code are only tested.
+  mixins, including those that are only allowed together. One case is only tested: that it notices
+  when moving a standard mixin leaves the standard dish unable to be made.
+- Each order that a check finds refused is refused.
+- No rule ranks a pair that a check lists, and swapping the two makes a difference in some allowed
+  order. Under Unranked, that's to the price, the contents or whether it's served. Under Sequence
+  only, it's to the sequence.
+- The rest of a check is only tested: that one which fails lists every clash, that a Sequence only
+  pair does no more in another order, which dishes are taken, which order is shown, the counts and
+  the exit code.
 
 Checked on every run: neither an order's price nor its standard dish's is below zero, and no
 arithmetic overflows. It's proved that no order is served without that check of its prices.
 
-Only tested: the parser, what a stack's methods compute and which layer `next` and `self` reach, the
-Assembly and Instructions as they're printed, which ticket line an ingredient goes on, and which
-layers a line names. Beside the examples, there are seven slow models, on generated menus:
+Only tested: reading the menu and the command line, what methods compute and which layer `next` and
+`self` reach, which ticket line an ingredient goes on, which layers a line names, and all printing.
+That includes the ticket's words and its `#2`, which a stand-in cook reads and follows. Beside the
+examples, there are seven slow models, on generated menus:
 - One gives whole reports and refusals, for menus with inherited dishes, `with`, `for`, `excludes`
   and instructions. The cook follows the step lines too, and gives up if there's anything to guess.
 - One gives the bill when discounts take a subtotal below zero, and nothing else in the report may
