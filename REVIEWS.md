@@ -59,3 +59,84 @@ Each of these follows README.md or NOTES.md, but could hurt a user. I ran them a
    `+$1.00 [melt, no_onion, meatless]`, and the ticket says `SUB cheese FOR onion` by all three.
 7. **If lines end in a carriage return alone, a comment hides the rest of the file,** and `--check`
    passes what's left.
+
+## 2027-01-09, a second review, of 85ffde0
+The code hasn't changed since the review above, so its bug is still open.
+
+### What I tried
+- Which layers each line names, on 555,000 served orders of 8,000 generated menus. Their options
+  override helper methods, loop over groups and compute steps, and some come as standard. On 173,000
+  of those orders I also left out each option in turn, to see which ingredients depend on it.
+- Rule 12 in NOTES.md: on 3,000 generated menus whose `for`s name only dishes, the orders, `--calls`
+  and `--check` gave the same output and exit codes as a build of aa38277.
+- The gaps that README.md names for a clean check, and `--check` with a high `--up-to`. With 19
+  toppings and none standard, all 524,288 sets took 219 s and 75 MB.
+- Precedence, rounding below zero, the largest amounts, four kinds of nesting around the limits, a
+  mistake's place after a byte order mark and accents, flags before the file, links, odd file names,
+  and the program piped into itself. None of these went wrong.
+
+I saw no wrong food or price.
+
+### Bug 1: an option that picks an ingredient through an `if` isn't named for it
+```
+ingredient bun, beef, mayo, chili
+dish burger { spicy = false  ingredients = [bun, beef, bun]  price = $6 }
+mixin hot { spicy = true }
+mixin sauce { ingredients = next.add_after(beef, if self.spicy { chili } else { mayo }) }
+```
+
+| `burger hot sauce` | Right | Printed |
+|-|-|-|
+| Ticket, `ADD chili AFTER beef` | `[hot, sauce]` | `[sauce]` |
+| Assembly 3, `chili` | `[hot, sauce]` | `[sauce]` |
+
+`sauce` alone gives mayo, so the chili takes both options. README.md says that such an ingredient's
+line "names both, whichever applies first", and rule 7 in NOTES.md asks for the option that swapped
+it in. Here no line names `hot`. With `hot` written below `sauce`, both lines do name both.
+
+The same happens when `meatless` says `patty = tofu`, and a later `sauce` adds
+`if self.patty == tofu { vegan_mayo } else { mayo }` after the bun: that line names only `sauce`.
+
+### Bug 2: `--check` takes minutes on a pizza that can be made in only 1,024 ways
+```sh
+standard='ham, olive, onion, pepper, mushroom, basil, bacon, corn'
+all="$standard, chili, spinach, anchovy, pineapple, feta, garlic, salami, tomato, egg, tuna"
+{
+  echo "ingredient crust, $all"
+  echo "dish pizza with $standard { ingredients = [crust]  price = \$9 }"
+  for t in $(echo "$all" | tr -d ,); do
+    echo "mixin $t { ingredients = [next, $t]  price = next + \$1 }"
+  done
+} > /tmp/pizza.menu
+tmp/main /tmp/pizza.menu --check --up-to 18
+```
+An owner who wants a promise about every order has to raise `--up-to` like this, and 262,144 sets is
+about a quarter of the limit. It took 333 s, and printed nothing until the end. Seconds would do:
+tapping a standard topping changes nothing, so those sets make just 1,024 different pizzas, and at
+the same pace that many take under 2 s. With 16 toppings (256 pizzas) it took 75 s. The default of
+three options takes 0.5 s.
+
+### For the owner to decide
+These follow README.md or NOTES.md too, and I ran them all. They go on from the list above.
+
+8. **An override that the dish never asks for is still charged.** `meatless` says `patty = tofu` and
+   adds $1. On a chicken salad that has no `patty`, it serves the chicken, charges the $1 and puts
+   nothing on the ticket. `--check` passes. The author has to add `for burger`.
+9. **The file's order between two dishes can set a price, and `--check` passes.** `large` doubles a
+   $6 burger and `meal` adds $3. `dish large_meal extends meal, large` costs $15 or $18, by which of
+   the two is written first.
+10. **A clean check can miss two standard discounts that no rule ranks.** A $6 dish comes with
+    `half`, `x after half`, `y before coupon` and `coupon` ($1 off), where `x` and `y` do nothing.
+    Written in that order, it costs $2.00 and passes. Written `y`, `coupon`, `half`, `x`, it costs
+    $2.50, and only then is the pair listed.
+11. **A clash of four options passes the default check,** whose output doesn't say that it stopped
+    at three. Four $2 coupons on a $6 burger pass, and that order is refused.
+12. **Steps in a harmful sequence pass.** Two options give `STEP 2: Wrap and hand over` and then
+    `STEP 3: Fry the bacon`. The pair is under Sequence only, so `--check` exits with 0.
+13. **A standard mixin isn't named for what it adds to an option's item.** On a dish that comes with
+    README.md's `cheesy`, ordering `double` gives `cheese [double]` for the second slice, though
+    `double` has no cheese in it.
+14. **Tapping a mixin that comes as standard does nothing, and nothing says so.** A customer who
+    taps `cheesy` on that dish for more cheese sees `with cheesy` in the heading, and gets no more.
+15. **Steps that differ only by a space at the end look alike on the ticket.** With `"Sear"` and
+    `"Sear "`, leaving out either one reads `SKIP: Sear`, with no `#1` or `#2`.
