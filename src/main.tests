@@ -848,3 +848,41 @@ test "--check tries an option with what it's for, and doesn't slide it past that
     }
   })
 }
+
+const salads = `
+  ingredient bun, beef, tofu, chicken, lettuce
+
+  dish burger {
+    patty = beef
+    ingredients = [bun, self.patty, bun]
+    price = $6
+  }
+  dish salad {
+    ingredients = [lettuce, chicken]
+    price = $7
+  }
+
+  mixin meatless { patty = tofu  price = next + $1 }
+  mixin vegan extends meatless { instructions = [next, "Use clean tongs"] }
+  mixin all_tofu after vegan {
+    patty = tofu
+    ingredients = next.replace(chicken, tofu)
+  }
+  `
+
+test "an option is refused if nothing asks for its helper, and --check lists it" with scenarios {
+  with_tool(() => {
+    write_file("salad.menu", salads)
+    lines = ["meatless", "vegan"].map(option => {
+      "salad.menu:13:26: can't make salad with {option}: no layer of this order asks for `patty`\n"
+    })
+
+    expect run_command("salad.menu salad meatless") == refused(lines[0])
+    expect run_command("salad.menu salad vegan") == refused(lines[1])
+    expect run_command("salad.menu salad all_tofu").exit_code == 0
+    expect run_command("salad.menu --check") == CommandResult {
+      exit_code: 1,
+      stdout: "Refused\n  {lines[0]}  {lines[1]}\n{no_pairs}Orders checked: 16\n",
+    }
+  })
+}
