@@ -6,7 +6,8 @@ import ./option_sets
 import ./ranking { Ranking }
 import ./sliding { Passing, Slider, is_real, is_steady }
 import ./stacking {
-  Selection, are_mixins, has_needs_met, is_allowed, lacks_base, objection, rises, stack, unmet_need,
+  Selection, are_mixins, has_helpers_asked_for, has_needs_met, is_allowed, lacks_base, objection,
+  rises, stack, unmet_need,
 }
 
 pub const max_sets = 1_000_000
@@ -206,6 +207,7 @@ spec fn is_sound(menu: Menu, dish: Size, options: [Size]) -> Bool {
       and stack(menu, dish, options) returns whole
       and is_allowed(menu, whole) {
     has_needs_met(menu, plain)
+      and has_helpers_asked_for(menu, plain, whole)
       and cook(menu, plain) succeeds
       and cook(menu, whole) succeeds
       and is_steady(menu, plain, whole)
@@ -224,15 +226,21 @@ spec fn are_real(menu: Menu, findings: Findings) -> Bool {
 
 // `history.record` is proved to fail for each of these reasons.
 spec fn is_refused(menu: Menu, order: Selection) -> Bool {
-  if stack(menu, order.dish, order.options) returns whole {
-    not is_allowed(menu, whole) or cook(menu, whole) fails _
+  if stack(menu, order.dish, []) returns plain
+      and stack(menu, order.dish, order.options) returns whole {
+    not is_allowed(menu, whole)
+      or not has_helpers_asked_for(menu, plain, whole)
+      or cook(menu, whole) fails _
   }
 }
 
+// An order whose helpers aren't asked for is refused in any sequence, so it shows no pair.
 spec fn is_shown(menu: Menu, clash: Clash) -> Bool {
   if stack(menu, clash.order.dish, []) returns plain
       and stack(menu, clash.order.dish, clash.order.options) returns whole {
-    is_allowed(menu, whole) and is_real(menu, plain, whole, clash.passing)
+    is_allowed(menu, whole)
+      and has_helpers_asked_for(menu, plain, whole)
+      and is_real(menu, plain, whole, clash.passing)
   }
 }
 

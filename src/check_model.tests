@@ -13,7 +13,7 @@ type Dish = Int where 0 <= it < 2
 type Relation = extends | after | before | needs
 type Recipe = nothing | top_with(Food) | leave_out(Food) | double(Food) | put_after(Food, Food)
 type Chore = nothing | end_with(Step) | skip(Step)
-type Charge = nothing | add_two | take_three | twice
+type Charge = nothing | add_two | take_three | twice | add_fee
 
 // A rule always puts the higher number on top, so the layers apply in the order of their numbers.
 data Rule { relation: Relation, one: Mixin, other: Mixin }
@@ -24,6 +24,7 @@ data Sketch {
   comes_with: [(Dish, Mixin)?; 3],
   only_for: (Mixin, Dish)?,
   excludes: (Mixin, Mixin)?,
+  sets_fee: [Mixin?; 2],  // Each of these overrides `fee` with its own number of dollars.
 }
 
 data Meal { dollars: Int, foods: List<Text>, steps: List<Text> }
@@ -45,11 +46,13 @@ fn Sketch.standard(self, dish: Int) -> List<Int> {
   @comes_with.filter_map(link => link).filter(link => link.0 == dish).map(link => Int(link.1))
 }
 
+fn Sketch.has_fee(self, mixin: Int) -> Bool { @sets_fee.any(owner => owner == mixin) }
+
 fn Sketch.source(self) -> Text {
   var source = "ingredient bun, ham, egg\n"
   for dish in 0..2 {
     source.add("dish d{dish}" + @standard(dish).map(mixin => " with m{mixin}").join(""))
-    source.add(" \{ ingredients = [bun, ham]  price = $4 }\n")
+    source.add(" \{ ingredients = [bun, ham]  fee = $1  price = $4 }\n")
   }
 
   for n, body in @bodies {
@@ -63,10 +66,12 @@ fn Sketch.source(self) -> Text {
 
     if @only_for is some((mixin, dish)) and mixin == n { source.add(" for d{dish}") }
     if @excludes is some((mixin, rival)) and mixin == n { source.add(" excludes m{rival}") }
-    source.add(" \{ {body.0.source()}  {body.1.source()}  {body.2.source()} }\n")
+    fee = if @has_fee(n) { "fee = ${n}" } else { "" }
+    source.add(" \{ {fee}  {body.0.source()}  {body.1.source()}  {body.2.source()} }\n")
   }
 
-  source
+  // This isn't checked. It's only here so that the menu always calls `fee`.
+  source + "dish d2 \{ price = self.fee }"
 }
 
 table Recipe.source(self) -> Text {
@@ -88,6 +93,7 @@ table Charge.source(self) -> Str {
   :add_two    => "price = next + $2"
   :take_three => "price = next - $3"
   :twice      => "price = next * 2"
+  :add_fee    => "price = next + self.fee"
 }
 
 fn Sketch.cook(self, mixins: [Int]) -> Meal? {
@@ -110,6 +116,7 @@ fn Sketch.cook(self, mixins: [Int]) -> Meal? {
       :add_two => dollars + 2
       :take_three => dollars - 3
       :twice => dollars * 2
+      :add_fee => dollars + (mixins.last_where(other => @has_fee(other)) else 1)
     }
   }
 
@@ -149,6 +156,12 @@ fn Sketch.has_home(self, dish: Int, mixins: [Int], mixin: Int) -> Bool {
 
 fn Sketch.serve(self, dish: Int, mixins: [Int]) -> Meal? {
   if not @allows(dish, mixins) { return none }
+  options = mixins.filter(mixin => not @stack(dish, []).has(mixin))
+  if options.any(option => @has_fee(option) and @bodies[option].0 is :nothing)
+      and not mixins.any(mixin => @bodies[mixin].2 == :add_fee) {
+    return none
+  }
+
   _ = try @cook(mixins.filter(mixin => @stack(dish, []).has(mixin)))
   @cook(mixins)
 }

@@ -26,6 +26,23 @@ pub type Action =
   | or_else(Expression)
   | call(ListMethod, List<Expression>)
 
+// Returns each name and `self.` call that's written in it, whether or not that would run.
+pub fn Expression.references(self) -> List<Form> {
+  match @form {
+    :literal(_) | :next => []
+    :name(_) | :self_call(_) => [@form]
+    :list(items) => items.flat_map(item => item.references())
+    :negation(inner) => inner.references()
+    :choice(condition, if_true, if_false) =>
+      condition.references() + if_true.references() + if_false.references()
+    :for_each(_, list, body) => list.references() + body.references()
+    :chain(first, links) => first.references() + links.flat_map(link => match link.action {
+      :operate(_, right) | :and_also(right) | :or_else(right) => right.references()
+      :call(_, arguments) => arguments.flat_map(argument => argument.references())
+    })
+  }
+}
+
 // How tightly operators bind, from the loosest.
 type Level = disjunction | conjunction | comparison | sum | product | operand
 

@@ -61,10 +61,11 @@ pub fn record(menu: Menu, selection: Selection) -> History {
   }
 
   // An order is served just when the menu allows it, the standard dish has what its own mixins
-  // need, and both can be cooked.
+  // need, no option has only helpers that nothing asks for, and both can be cooked.
   claim succeeds
     == (stacking.is_allowed(menu, whole)
       and stacking.has_needs_met(menu, plain)
+      and stacking.has_helpers_asked_for(menu, plain, whole)
       and cook(menu, plain) succeeds
       and cook(menu, whole) succeeds)
 

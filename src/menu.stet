@@ -23,7 +23,8 @@ pub data Layer {
   comes_with: List<Size>,
   only_for: List<Size>,
   excludes: List<Size>,
-  methods: Map<Text, Expression>,
+  methods: Map<Text, Expression>,  // as they're written
+  asks_for: Set<Text>,             // each name that follows `self.` in them
 }
 
 pub fn parents_come_first(layers: [Layer]) -> Bool {
@@ -265,5 +266,11 @@ fn resolve(layer: declarations.Layer, index: Index) -> Layer {
     only_for: index.targets(layer, :only_for),
     excludes: index.targets(layer, :excludes),
     methods,
+    asks_for: self_calls(layer),
   }
+}
+
+fn self_calls(layer: declarations.Layer) -> Set<Text> {
+  references = layer.methods.flat_map(method => method.body.references())
+  Set.of(references.filter_map(form => if form is :self_call(method) { method } else { none }))
 }

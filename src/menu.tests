@@ -48,23 +48,31 @@ test "a name is defined once, and used as what it is" {
   expect loaded(`ingredient bacon mixin bacon {}`) == "bacon"
 }
 
+// Each has an `x` in another part of an expression.
+const places: List<Text> = [
+  "x",
+  "[1, x]",
+  "not x",
+  "1 + x",
+  "true and x",
+  "[].replace(1, x)",
+  "x.count(1)",
+  `if x { 1 } else { 1 }`,
+  `if true { x } else { 1 }`,
+  `if true { 1 } else { x }`,
+  `for y in x { 1 }`,
+  `for y in 1 { x }`,
+]
+
 test "a misspelled name is found wherever it is in a method" {
-  body = each(
-    "x",
-    "[1, x]",
-    "not x",
-    "1 + x",
-    "true and x",
-    "next.replace(1, x)",
-    "x.count(1)",
-    `if x { 1 } else { 1 }`,
-    `if true { x } else { 1 }`,
-    `if true { 1 } else { x }`,
-    `for x in x { 1 }`,
-    `for y in 1 { x }`,
-    `[for x in 1 { x }, x]`,
-  )
+  body = each(places + [`for x in x { 1 }`, `[for x in 1 { x }, x]`])
   expect loaded("dish a \{ price = {body} }") == "no ingredient or group is named `x`"
+}
+
+test "a layer asks for a helper wherever `self.` is written before it" {
+  body = each(places).replace("x", "self.x")
+  menu = load("dish a \{ x = 1  price = {body} }  mixin b \{ x = \"self.x\" }")
+  expect menu.layers.map(layer => layer.asks_for.keys()) == [["x"], []]
 }
 
 test "a method has to be both defined and called" {

@@ -319,3 +319,18 @@ fn complaint(menu: Menu, dish: Size, layer: Layer) -> Text {
     "{layer.name} is for {bases}, not {menu.layers[dish].name}"
   }
 }
+
+// Each option that has helpers and no `ingredients` is with a layer that asks for one of them.
+pub spec fn has_helpers_asked_for(menu: Menu, standard: [Size], stack: [Size]) -> Bool {
+  every position in stack {
+    menu.layers.get(position) is some(layer)
+      and (standard.has(position)
+        or layer.methods.has("ingredients")
+        or (every method, _ in layer.methods { method == "price" or method == "instructions" })
+        or any method, _ in layer.methods {
+          method != "price" and method != "instructions" and any other in stack {
+            menu.layers.get(other) is some(asker) and asker.asks_for.has(method)
+          }
+        })
+  }
+}
