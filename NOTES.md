@@ -20,8 +20,8 @@ None.
 10. Every finding of `--check` is real: a listed order is refused, and a listed pair is unranked and
     makes a difference.
 11. I'm never served an option without at least one of the things that it's for.
-12. A menu whose `for`s name only dishes gives the same answers as it did before `for` could name a
-    mixin.
+12. That `for` can name a mixin makes no difference to a menu whose `for`s name only dishes.
+13. An option with helpers and no `ingredients` is only served if my order asks for one of them.
 
 ## Other rules
 - The file's order decides between mixins that no rule relates, so moving one can change a dish.
@@ -78,6 +78,8 @@ None.
   it can be made.
 - `--check` doesn't list or count an order that lacks what an option is for, since it isn't allowed.
   So an option that no order can have goes unreported.
+- An order that's refused for a helper that nothing asks for is refused in every sequence, so
+  `--check` finds no pair in it.
 - Under an Unranked pair, a list that's only rearranged is one of the parts that differ.
 - The limit of 1,000,000 sets is counted before anything is cooked, so a dish that can't be cooked
   counts in full. An unknown dish is reported first.

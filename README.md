@@ -102,7 +102,20 @@ mixin extra_crispy for blt, crispy { ... }
   options, even one that would bring in what's missing.
 
 A layer's body is methods, written `name = expression`. The kiosk calls `ingredients`, `price` and
-`instructions`, which is empty unless a layer defines it. Any other method is yours to call.
+`instructions`, which is empty unless a layer defines it. Any other method is a *helper*, and yours
+to call.
+
+An order is refused if one of its options, tapped or inherited, defines helpers and no
+`ingredients`, and none of its layers has `self.` and the name of one of those helpers written in
+it: ``can't make salad with meatless: no layer of this order asks for `patty` ``. That reason comes
+after those of `for` and `excludes`, and before any from cooking. The rule doesn't catch:
+- a mixin that the dish comes with, or one that defines `ingredients` too.
+- an option with several helpers, of which just one is asked for.
+- a `self.patty` that never runs, or that only the price or the steps use, even the option's own. If
+  `meatless` has the step `"Grill the " + self.patty`, it's served on a salad, with the chicken.
+- an option whose helper a later one overrides, or an option with no helpers that does nothing.
+
+Use `for` to keep such an option to the dishes that it suits.
 
 | Expression | Gives |
 |-|-|
@@ -210,9 +223,11 @@ Menus and orders:
 - A mixin that has a `for` is never served without at least one of the layers that it names. That's
   about layers and not ingredients: `crispy for bacon` is still served if another option takes the
   bacon off.
-- An order of known names is served if, and only if, `for` and `excludes` allow it, and both it and
-  its standard dish can be cooked. The exception is a dish that lacks what its own mixin is for,
-  which is always refused. Which reason a refusal gives is only tested.
+- An option with helpers and no `ingredients` is only served if a layer of the order asks for one of
+  them. Finding each `self.` in a layer's methods is only tested.
+- An order of known names is served if, and only if, that rule, `for` and `excludes` allow it, and
+  both it and its standard dish can be cooked. The exception is a dish that lacks what its own mixin
+  is for, which is always refused. Which reason a refusal gives is only tested.
 - What's served and its price come from one cooking of all the order's layers. In a cooking, no
   method of a layer runs twice, however often it's called.
 

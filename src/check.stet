@@ -7,7 +7,7 @@ import ./ranking { Ranking }
 import ./sliding { Passing, Slider, is_real, is_steady }
 import ./stacking {
   Selection, are_mixins, has_helpers_asked_for, has_needs_met, is_allowed, lacks_base, objection,
-  rises, stack, unmet_need,
+  rises, stack, unasked_helper, unmet_need,
 }
 
 pub const max_sets = 1_000_000
@@ -135,12 +135,14 @@ fn Findings.try_dish(edit self, menu: Menu, ranking: Ranking, dish: Size, up_to:
     if objection(menu, dish, layers) is not none { continue }
     order = Selection { dish, options }
     @order_count += 1
-    if not is_covered and refusal(menu, layers) is some(mistake) {
+    unasked = unasked_helper(menu, standard, layers)
+    if not is_covered and (unasked else refusal(menu, layers)) is some(mistake) {
       covered.add(options)
       @refusals.push(Refusal { order, mistake })
     }
 
-    @note(order, slider.passings(layers), proof_only(menu))
+    // No sequence of its layers would make an order ask for a helper.
+    if unasked is none { @note(order, slider.passings(layers), proof_only(menu)) }
   }
 }
 

@@ -74,6 +74,7 @@ pub fn record(menu: Menu, selection: Selection) -> History {
   objection = stacking.unmet_need(menu, selection.dish, standard)
     else stacking.objection(menu, selection.dish, stack)
   if objection is some(message) { fail Mistake { at: none, message } }
+  if stacking.unasked_helper(menu, standard, stack) is some(mistake) { fail mistake }
 
   proof stacking.keeps_standard_layers(menu, selection.dish, selection.options)
   prove if every layer in stack { standard.has(layer) } { standard == stack } by {

@@ -6,7 +6,7 @@ import ./mistake { Mistake }
 import ./value { Value }
 
 // The methods that the kiosk itself calls.
-const asked_by_kiosk: List<Text> = ["ingredients", "price", "instructions"]
+pub const asked_by_kiosk: List<Text> = ["ingredients", "price", "instructions"]
 
 type Checker {
   foods: read Map<Text, Value>,

@@ -886,3 +886,40 @@ test "an option is refused if nothing asks for its helper, and --check lists it"
     }
   })
 }
+
+const unasked = `
+  ingredient lettuce, tofu
+  dish salad { ingredients = [lettuce]  price = $7 }
+  dish veggie extends salad with meatless {}
+  dish soup { ingredients = []  price = self.size }
+  mixin broken { price = 1 / 0 }
+  mixin large { price = next + $1  size = $2  patty = [tofu, tofu] }
+  mixin meatless { patty = tofu }
+  mixin topped { ingredients = if false { self.patty } else { next } }
+  mixin boxed { box = $1  price = next + self.box }
+  mixin picky excludes meatless {}
+  `
+
+test "the first such option and helper are blamed, after `excludes` and before cooking"
+    with scenarios {
+  with_tool(() => {
+    write_file("menu", unasked)
+    expect run_command("menu salad meatless large broken") == refused(
+      "menu:6:41: can't make salad with meatless, large, broken: no layer of this order asks for "
+        + "`size`\n"
+    )
+    expect run_command("menu salad meatless picky") == refused(
+      "mixins: can't make salad with meatless, picky: picky can't be combined with meatless\n"
+    )
+  })
+}
+
+test "any layer may ask for any of its helpers, and a standard mixin needn't be asked"
+    with scenarios {
+  with_tool(() => {
+    write_file("menu", unasked)
+    for order in ["salad large topped", "salad boxed", "veggie", "veggie meatless"] {
+      expect (order, run_command("menu {order}").stderr) == (order, "")
+    }
+  })
+}

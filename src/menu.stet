@@ -96,6 +96,11 @@ spec fn goes_above(upper: declarations.Layer, lower: declarations.Layer) -> Bool
 
 pub fn Menu.names(self, layers: [Size]) -> List<Text> { layers.map(layer => @layers[layer].name) }
 
+// Returns its methods that the kiosk doesn't call, as they're written.
+pub fn Layer.helpers(self) -> List<Text> {
+  @methods.keys().filter(method => not lint.asked_by_kiosk.has(method))
+}
+
 fn define_foods(written: Declarations) -> Map<Text, Value> {
   var foods = Map<Text, Value>()
   for name in written.ingredients {

@@ -1,6 +1,7 @@
 // Works out which layers an order has. A stack lists them from the bottom up.
 import ./declarations { Kind, Order }
 import ./menu { Layer, Menu, parents_come_first, parents_share_kind, unknown_layer }
+import ./mistake { Mistake }
 import ./reader { Name }
 
 // An order with nothing left of the sequence of its taps.
@@ -322,15 +323,43 @@ fn complaint(menu: Menu, dish: Size, layer: Layer) -> Text {
 
 // Each option that has helpers and no `ingredients` is with a layer that asks for one of them.
 pub spec fn has_helpers_asked_for(menu: Menu, standard: [Size], stack: [Size]) -> Bool {
-  every position in stack {
-    menu.layers.get(position) is some(layer)
-      and (standard.has(position)
-        or layer.methods.has("ingredients")
-        or (every method, _ in layer.methods { method == "price" or method == "instructions" })
-        or any method, _ in layer.methods {
-          method != "price" and method != "instructions" and any other in stack {
-            menu.layers.get(other) is some(asker) and asker.asks_for.has(method)
-          }
-        })
+  every position in stack { standard.has(position) or is_heeded(menu, stack, position) }
+}
+
+spec fn is_heeded(menu: Menu, stack: [Size], option: Size) -> Bool {
+  menu.layers.get(option) is some(layer)
+    and (layer.methods.has("ingredients")
+      or (every method, _ in layer.methods { method == "price" or method == "instructions" })
+      or any method, _ in layer.methods {
+        method != "price" and method != "instructions" and any other in stack {
+          menu.layers.get(other) is some(asker) and asker.asks_for.has(method)
+        }
+      })
+}
+
+// Returns why an option would be charged for and never reach the dish, or none if there's no such
+// option. It doesn't depend on the sequence of the stack, except for which option is blamed.
+pub fn unasked_helper(menu: Menu, standard: [Size], stack: [Size]) -> Mistake? {
+  claim (result is none) == has_helpers_asked_for(menu, standard, stack)
+
+  for done, position in stack {
+    invariant every earlier in stack[..done] {
+      standard.has(earlier) or is_heeded(menu, stack, earlier)
+    }
+
+    layer = menu.layers[position]
+    if standard.has(position) or layer.methods.has("ingredients") { continue }
+    helpers = layer.helpers()
+    if helpers.is_empty() or helpers.any(helper => is_asked_for(menu, stack, helper)) { continue }
+    return Mistake {
+      at: layer.methods[helpers[0]].at,
+      message: "no layer of this order asks for `{helpers[0]}`",
+    }
   }
+
+  none
+}
+
+fn is_asked_for(menu: Menu, stack: [Size], helper: Str) -> Bool {
+  stack.any(position => menu.layers[position].asks_for.has(helper))
 }
