@@ -192,6 +192,14 @@ fn adding_a_list() -> Misuse {
 pub fn ListMethod.call(self, list: [Value], arguments: [Value]) -> Value {
   require arguments.size == @arity
 
+  // A value that could never match isn't taken for one that's absent, and no other search fails.
+  claim if self is not :add_before | :add_after {
+    succeeds
+      == (list.is_empty() or every value in arguments[0].items() {
+        any item in list { are_same_kind(item, value) }
+      })
+  }
+
   sought = arguments[0].items()
   match self {
     :has => :truth(list.any(item => item.is_among(sought)))
@@ -206,6 +214,15 @@ pub fn ListMethod.call(self, list: [Value], arguments: [Value]) -> Value {
     :add_before => rewrite(list, sought, item => with_before(item, arguments[1]))
     :add_after => rewrite(list, sought, item => item.items() + arguments[1].items())
   }
+}
+
+spec fn are_same_kind(one: Value, other: Value) -> Bool {
+  (one, other) is (:number(_), :number(_))
+    | (:money(_), :money(_))
+    | (:truth(_), :truth(_))
+    | (:text(_), :text(_))
+    | (:ingredient(_), :ingredient(_))
+    | (:list(_), :list(_))
 }
 
 fn with_before(item: Value, added: Value) -> List<Value> {
