@@ -39,7 +39,8 @@ None.
 - `==` and `!=` refuse two values of different kinds, unless one is a list. Then the other stands
   for a list of itself, so `beef == [beef]` is true and `beef == []` is false.
 - `add_before` and `add_after` refuse the order if they find nothing to go beside, so that nobody
-  pays for a topping that never arrives. `without` and `replace` just do nothing.
+  pays for a topping that never arrives. `without` and `replace` just do nothing, if what they look
+  for is of the right kind.
 - A name can hold any letter, but no combining mark.
 - A comment runs to the next line feed. A carriage return by itself doesn't end it.
 - A menu is refused if it has an unknown name, or a method that nothing calls, which is usually a

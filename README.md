@@ -130,6 +130,10 @@ Use `for` to keep such an option to the dishes that it suits.
 | `list.without(xs)`, `list.replace(xs, ys)` | the list with each such item removed, or replaced |
 | `list.add_before(xs, ys)`, `list.add_after(xs, ys)` | the list with `ys` beside each such item |
 
+`has`, `count`, `without` and `replace` refuse the order if one of `xs` is of a kind that none of
+the list's items is, as in `next.without("onion")` on a list of ingredients. They can't tell that
+of an empty list, so any `xs` will do there.
+
 ## The ticket
 It has the dish's name, and only what differs from the standard dish: `NO onion`,
 `SUB tofu FOR beef`, `ADD 2x cheese AFTER beef` and `ADD paper FIRST`. What follows NO, FOR or AFTER
@@ -228,6 +232,8 @@ Menus and orders:
 - An order of known names is served if, and only if, that rule, `for` and `excludes` allow it, and
   both it and its standard dish can be cooked. The exception is a dish that lacks what its own mixin
   is for, which is always refused. Which reason a refusal gives is only tested.
+- `has`, `count`, `without` and `replace` fail just when the list isn't empty, and lacks the kind of
+  a value that they look for.
 - What's served and its price come from one cooking of all the order's layers. In a cooking, no
   method of a layer runs twice, however often it's called.
 

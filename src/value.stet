@@ -202,6 +202,11 @@ pub fn ListMethod.call(self, list: [Value], arguments: [Value]) -> Value {
 
   sought = arguments[0].items()
   match self {
+    // Finding nothing here would serve the onion to someone who asked for `without("onion")`.
+    :has | :count | :without | :replace
+      if first_misfit(list, sought) is some(value) => fail Misuse {
+        message: "{@name} can't look for {value.source()}, since nothing in the list is {value.kind()}",
+      }
     :has => :truth(list.any(item => item.is_among(sought)))
     :count => :number(list.count(item => item.is_among(sought)))
     :without => rewrite(list, sought, _ => [])
@@ -214,6 +219,12 @@ pub fn ListMethod.call(self, list: [Value], arguments: [Value]) -> Value {
     :add_before => rewrite(list, sought, item => with_before(item, arguments[1]))
     :add_after => rewrite(list, sought, item => item.items() + arguments[1].items())
   }
+}
+
+// Returns a sought value of a kind that none of the items is. An empty list may be of any kind.
+fn first_misfit(list: [Value], sought: [Value]) -> read Value? {
+  if list.is_empty() { return none }
+  sought.first_where(value => not list.any(item => item.kind() == value.kind()))
 }
 
 spec fn are_same_kind(one: Value, other: Value) -> Bool {

@@ -57,3 +57,14 @@ test "a topping with nowhere to go is refused" {
     message: "{method.name} can't find beef in the list",
   }
 }
+
+test "each value that's sought has to be of a kind that the list has, unless it's empty" {
+  method = each(ListMethod.has, :count, :without, :replace)
+  arguments = List.filled(method.arity, Value.list([food("bun"), words("onion")]))
+  expect method.call(foods("bun onion").items(), arguments) fails Misuse {
+    message: "{method.name} can't look for \"onion\", since nothing in the list is text",
+  }
+
+  expect method.call([food("onion"), words("bun")], arguments) succeeds
+  expect method.call([], arguments) succeeds
+}
