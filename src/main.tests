@@ -950,3 +950,41 @@ test "leaving out an ingredient that's in quotes is refused, but not one that's 
     expect served.exit_code == 0 and served.stdout.ends_with("Ticket\n  BURGER\n")
   })
 }
+
+const veggies = `
+  ingredient bun, beef, tofu, bacon, onion
+
+  dish burger {
+    patty = beef
+    ingredients = [bun, self.patty, onion, bun]
+    price = $6
+  }
+  dish veggie extends burger with meatless {}
+  dish blt extends burger with bacon {}
+
+  mixin coupon { price = next - $1 }
+  mixin meatless { patty = tofu }
+  mixin bacon { ingredients = next.add_after(self.patty, bacon) }
+  mixin beefy after meatless { patty = beef }
+  mixin vegan after meatless { patty = tofu }
+  mixin double { ingredients = next.add_after(self.patty, self.patty) }
+  mixin plain after bacon { ingredients = [bun, self.patty, bacon, bun] }
+  `
+
+test "a coupon doesn't change who's named for the food" with scenarios {
+  with_tool(() => {
+    write_file("menu", veggies)
+    for (order, line) in [
+      ("veggie beefy double", "2  beef   [burger, meatless, beefy]"),
+      ("veggie beefy double", "3  beef   [beefy, double]"),
+      ("veggie beefy double", "SUB 2x beef FOR tofu  [beefy, double]"),
+      ("veggie vegan double", "2  tofu   [burger, meatless]"),
+      ("veggie vegan double", "3  tofu   [double]"),
+      ("veggie vegan double", "ADD tofu AFTER tofu  [double]"),
+      ("blt plain", "3  bacon  [bacon]"),
+    ] {
+      expect run_command("menu {order}").stdout.contains("\n  {line}\n")
+      expect run_command("menu {order} coupon").stdout.contains("\n  {line}\n")
+    }
+  })
+}
