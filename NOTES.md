@@ -12,7 +12,7 @@ None.
 5. I get every layer that I picked or that those inherit, and no other.
 6. The lines of my bill add up to my price, and I'm never charged less than nothing.
 7. An option that added or swapped in an ingredient is named on the ticket line that asks for it,
-   and on that ingredient's Assembly line.
+   and on that ingredient's Assembly line, coupon or not.
 8. A cook who follows the ticket's step lines from the standard dish gets exactly my Instructions,
    with nothing to guess.
 9. If `--check` exits with 0, every allowed order within its reach is served, and moving one of its
@@ -49,6 +49,8 @@ None.
 - If a dish can't be made until a later layer is on, the trace credits those layers together, and
   the ticket counts them as one option. A subtotal below zero is no reason to: only the order's own
   price and its standard dish's are refused for that.
+- An option that only changes the price changes no Assembly or ticket line, unless it's among layers
+  that are credited together, or the ingredients or steps depend on the price.
 - An addition is on the line of the item before it, even if it came from `add_before`. So adding
   bacon before the tomato, and then leaving out the onion under it, gives `SUB bacon FOR onion`.
 - If one option leaves out the onion and another puts one back, in an order that has other changes,

@@ -19,10 +19,18 @@ pub fn Call.answer(self) -> read Value {
   @value else panic("every call returned, since the dish was made")
 }
 
+// A trace asks what would be answered if these layers didn't define these methods.
+pub data Omission { layers: [Size] = [], methods: [Text] = [] }
+
+fn Omission.covers(self, layer: Size, method: Str) -> Bool {
+  @layers.has(layer) and @methods.any(other => other == method)
+}
+
 // A method has no arguments and no effects, so it's run once and its answer is kept.
 type Machine {
   menu: read Menu,
   stack: [Size],
+  omitted: Omission = Omission {},
   calls: List<Call> = [],
   call_positions: Map<(Size, Text), Size> = Map(),
 }
@@ -73,19 +81,16 @@ pub fn cook(menu: Menu, stack: [Size], is_part: Bool = false) -> Plate {
   Plate { ingredients, instructions, price, calls: take machine.calls }
 }
 
-// Returns what `next` would give for each of these methods at that height, where it would work.
-pub fn answers_beneath(
+// Returns what `next` would give for a method at that height, or none if it wouldn't work.
+pub fn answer_beneath(
   menu: Menu,
   stack: [Size],
+  omitted: Omission,
   height: Size,
-  methods: [Text],
-) -> Map<Text, Value> {
-  var machine = Machine { menu, stack }, answers = Map<Text, Value>()
-  for method in methods {
-    answers[method] = machine.send(method, below: height, depth: 0, at: none) catch _ { continue }
-  }
-
-  answers
+  method: Str,
+) -> Value? {
+  var machine = Machine { menu, stack, omitted }
+  machine.send(method, below: height, depth: 0, at: none) catch _ { return none }
 }
 
 spec fn has_run(calls: [Call], layer: Size, method: Str) -> Bool {
@@ -105,7 +110,9 @@ fn Machine.bad_answer(self, method: Str, complaint: Str) -> Mistake {
 }
 
 fn Machine.find(self, method: Str, below: Size) -> Size? {
-  @stack[..below].find_last_where(layer => @menu.layers[layer].methods.has(method))
+  @stack[..below].find_last_where(layer => {
+    @menu.layers[layer].methods.has(method) and not @omitted.covers(layer, method)
+  })
 }
 
 fn Machine.body(self, height: Size, method: Str) -> read Expression {

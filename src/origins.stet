@@ -2,7 +2,7 @@
 // Cooking a layer at a time misses some of those: an option that adds cheese to tofu does nothing
 // until a later one says `patty = tofu`.
 import ./alignment { align_ingredients }
-import ./interpreter { Call, Plate }
+import ./interpreter { Call, Omission, Plate }
 import ./menu { Menu }
 import ./value { Ingredient, Source, Value }
 
@@ -11,18 +11,9 @@ pub type Origin = List<Size>
 
 // Returns the origin of each served ingredient. An option is any layer that `standard` lacks.
 pub fn find(menu: Menu, standard: [Size], stack: [Size], served: Plate) -> List<Origin> {
-  options = Set.of(stack).difference(Set.of(standard))
-  lowest_option = stack.find_where(layer => options.has(layer))
-    else return List.filled(served.ingredients.size, List<Size>())
+  options = stack.filter(layer => not standard.has(layer))
+  if options.is_empty() { return List.filled(served.ingredients.size, List<Size>()) }
   calls = ingredient_calls(served)
-
-  // An option that doesn't call `next` is compared with what the dish itself would have answered,
-  // so that it isn't credited with what it only lists again.
-  var lowest_layers = Map<Text, Size>()
-  for call in calls { lowest_layers[call.method] = call.layer }
-  lowest_layers.retain((_, layer) => options.has(layer))
-  hidden = interpreter.answers_beneath(menu, stack, lowest_option, lowest_layers.keys())
-
   var origins = List.filled(calls.size, List<Origin>()), last_returned = Map<Text, Size>()
   for position in in_order_of_return(calls) {
     call = calls[position]
@@ -37,7 +28,8 @@ pub fn find(menu: Menu, standard: [Size], stack: [Size], served: Plate) -> List<
       (before, after) = numbered_alike(ingredients_in(calls[next].answer()), answer, next)
       credit(edit found, option, before, origins[next], after)
     } else {
-      before = hidden.get(call.method).map(value => ingredients_in(value)) else []
+      // An option that doesn't call `next` isn't credited with what it only lists again.
+      before = if option is none { [] } else { hidden_by(menu, stack, options, call) }
       credit(edit found, option, before, List.filled(before.size, List<Size>()), answer)
     }
 
@@ -45,6 +37,14 @@ pub fn find(menu: Menu, standard: [Size], stack: [Size], served: Plate) -> List<
   }
 
   origins[0]
+}
+
+// Returns what the standard layers beneath a call would have answered in its place.
+fn hidden_by(menu: Menu, stack: [Size], options: [Size], call: Call) -> List<Ingredient> {
+  height = stack.find(call.layer) else panic("only the stack's layers are called")
+  omitted = Omission { layers: options, methods: [call.method] }
+  answer = interpreter.answer_beneath(menu, stack, omitted, height, call.method) else return []
+  ingredients_in(answer)
 }
 
 // An item has the origin of the one whose place it took, and is the option's too unless it was
