@@ -988,3 +988,52 @@ test "a coupon doesn't change who's named for the food" with scenarios {
     }
   })
 }
+
+const sauces = `
+  ingredient bun, beef, chicken, tofu, onion, mayo, chili, ranch, oil
+
+  dish burger {
+    patty = beef
+    spicy = false
+    ingredients = [bun, self.patty, onion]
+    price = $6
+  }
+
+  mixin hot { spicy = true }
+  mixin poultry { patty = chicken }
+  mixin sauce { ingredients = next.add_after(bun, if self.spicy { chili } else { mayo }) }
+  mixin dressed { ingredients = [next, if self.patty == tofu { oil } else { ranch }] }
+  `
+
+test "an option whose helper turns an `if` is named for what that picks" with scenarios {
+  with_tool(() => {
+    write_file("sauce.menu", sauces)
+    expect run_command("sauce.menu burger hot poultry sauce dressed") == CommandResult {
+      stdout: """
+        Order: burger with hot, poultry, sauce, dressed
+        Layers: burger > hot > poultry > sauce > dressed
+
+        Assembly
+          1  bun      [burger]
+          2  chili    [hot, sauce]
+          3  chicken  [burger, poultry]
+          4  onion    [burger]
+          5  ranch    [dressed]
+
+        Instructions
+          (none)
+
+        Price
+          $6.00  [burger]
+          $6.00  total
+
+        Ticket
+          BURGER
+          ADD chili AFTER bun    [hot, sauce]
+          SUB chicken FOR beef   [poultry]
+          ADD ranch AFTER onion  [dressed]
+
+        """,
+    }
+  })
+}
