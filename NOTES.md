@@ -68,6 +68,9 @@ None.
 - If the ticket takes an option's ingredient for a standard one of the same kind, that option is
   named on every line that asks for that kind, and on those items' Assembly lines too. The
   Assembly also names it on the item itself, even if no ticket line does.
+- Of two options that would each turn an `if` the same way, the first to apply is named. One that
+  turns it back is named too, and so is one without whose helper the `if` can't be answered.
+- A turned `if` names nobody on an ingredient that it only passes on, or lists again.
 - On an Assembly line, the standard dish's layers come before the options, even an option that
   applies beneath one of them.
 - Where an option acts only through a later override, `NO` lines, step lines, the Instructions and

@@ -146,6 +146,15 @@ then follows. An order that ends with the standard ingredients has no ingredient
 ingredient took two options, as when one says `patty = tofu` and another adds a second `self.patty`,
 its line names both, whichever applies first.
 
+So does the ingredient's Assembly line, and so do both lines when one option's helper turns the `if`
+by which another picks it. With `hot { spicy = true }`, the chili from
+`if self.spicy { chili } else { mayo }` names `hot` too. An option isn't named if its helper leaves
+the `if` going the same way, or for an ingredient that both branches give. That has limits:
+- The condition has to look at `self`, directly or through a loop's variable. An `if` that only looks
+  at `next`, such as `if next.has(tofu)`, doesn't name the earlier option that brought the tofu.
+- The ingredient has to come out of the `if`. One that picks a number, or where an ingredient goes,
+  isn't followed.
+
 Where one option rewrites several neighboring items at once, those that are still there count as
 kept. Between them, the new items replace the old ones one for one if there are as many. Otherwise
 they all go on the first one's line, and the rest are left out.
@@ -264,7 +273,7 @@ arithmetic overflows. It's proved that no order is served without that check of 
 Only tested: reading the menu and the command line, what methods compute and which layer `next` and
 `self` reach, which ticket line an ingredient goes on, which layers a line names, and all printing.
 That includes the ticket's words and its `#2`, which a stand-in cook reads and follows. Beside the
-examples, there are seven slow models, on generated menus:
+examples, there are nine slow models, on generated menus:
 - One gives whole reports and refusals, for menus with inherited dishes, `with`, `for`, `excludes`
   and instructions. The cook follows the step lines too, and gives up if there's anything to guess.
 - One gives the bill when discounts take a subtotal below zero, and nothing else in the report may
@@ -276,4 +285,7 @@ examples, there are seven slow models, on generated menus:
 - One follows who put in each ingredient when options override `patty`, and the line that asks for
   it and its Assembly line have to name them. Like ingredients that can't be told apart are checked
   together.
+- One says who chose a second patty on dishes that come with mixins. There, a coupon may change no
+  Assembly or ticket line, wherever it's written.
+- One says which options turn an `if`, from above it or beneath.
 - One gives the whole output of a check, for two dishes and five mixins with every kind of rule.

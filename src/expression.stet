@@ -26,21 +26,31 @@ pub type Action =
   | or_else(Expression)
   | call(ListMethod, List<Expression>)
 
-// Returns each name and `self.` call that's written in it, whether or not that would run.
-pub fn Expression.references(self) -> List<Form> {
-  match @form {
-    :literal(_) | :next => []
-    :name(_) | :self_call(_) => [@form]
-    :list(items) => items.flat_map(item => item.references())
-    :negation(inner) => inner.references()
-    :choice(condition, if_true, if_false) =>
-      condition.references() + if_true.references() + if_false.references()
-    :for_each(_, list, body) => list.references() + body.references()
-    :chain(first, links) => first.references() + links.flat_map(link => match link.action {
-      :operate(_, right) | :and_also(right) | :or_else(right) => right.references()
-      :call(_, arguments) => arguments.flat_map(argument => argument.references())
-    })
+// Returns this expression and each that's written inside it, whether or not that would run.
+pub fn Expression.parts(self) -> List<read Expression> {
+  var parts: List<read Expression> = [self], done: Size = 0
+  while done < parts.size {
+    match parts[done].form {
+      :literal(_) | :name(_) | :next | :self_call(_) => {}
+      :list(items) => for item in items { parts.push(item) }
+      :negation(inner) => parts.push(inner)
+      :choice(condition, if_true, if_false) => parts.append([condition, if_true, if_false])
+      :for_each(_, list, body) => parts.append([list, body])
+      :chain(first, links) => {
+        parts.push(first)
+        for link in links {
+          match link.action {
+            :operate(_, right) | :and_also(right) | :or_else(right) => parts.push(right)
+            :call(_, arguments) => for argument in arguments { parts.push(argument) }
+          }
+        }
+      }
+    }
+
+    done += 1
   }
+
+  parts
 }
 
 // How tightly operators bind, from the loosest.

@@ -1,8 +1,11 @@
 // Runs the methods of one stack of layers.
+part turning
+
+import ./alignment { align_mentions }
 import ./expression { Expression, Link }
 import ./menu { Menu }
 import ./mistake { Mistake }
-import ./value { Ingredient, Mention, Misuse, Money, Value, show_money }
+import ./value { Ingredient, Mention, Misuse, Money, Value, show_money, texts_of }
 
 // What a stack makes. Ingredients are in the order that they're assembled.
 pub data Plate {
@@ -20,7 +23,7 @@ pub fn Call.answer(self) -> read Value {
 }
 
 // A trace asks what would be answered if these layers didn't define these methods.
-pub data Omission { layers: [Size] = [], methods: [Text] = [] }
+pub data Omission { layers: List<Size> = [], methods: List<Text> = [] }
 
 fn Omission.covers(self, layer: Size, method: Str) -> Bool {
   @layers.has(layer) and @methods.any(other => other == method)

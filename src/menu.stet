@@ -276,6 +276,12 @@ fn resolve(layer: declarations.Layer, index: Index) -> Layer {
 }
 
 fn self_calls(layer: declarations.Layer) -> Set<Text> {
-  references = layer.methods.flat_map(method => method.body.references())
-  Set.of(references.filter_map(form => if form is :self_call(method) { method } else { none }))
+  var called = Set<Text>()
+  for method in layer.methods {
+    for part in method.body.parts() {
+      if part.form is :self_call(name) { called.add(name) }
+    }
+  }
+
+  called
 }

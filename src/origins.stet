@@ -4,7 +4,7 @@
 import ./alignment { align_ingredients }
 import ./interpreter { Call, Omission, Plate }
 import ./menu { Menu }
-import ./value { Ingredient, Source, Value }
+import ./value { Ingredient, Source, names_of }
 
 // The options that added one ingredient, or swapped it in.
 pub type Origin = List<Size>
@@ -14,23 +14,30 @@ pub fn find(menu: Menu, standard: [Size], stack: [Size], served: Plate) -> List<
   options = stack.filter(layer => not standard.has(layer))
   if options.is_empty() { return List.filled(served.ingredients.size, List<Size>()) }
   calls = ingredient_calls(served)
+  turners = interpreter.turners(menu, stack, options, calls)
   var origins = List.filled(calls.size, List<Origin>()), last_returned = Map<Text, Size>()
   for position in in_order_of_return(calls) {
     call = calls[position]
-    answer = ingredients_in(call.answer())
+    answer = call.answer().ingredients()
     var found = answer.map(item => match item.taken_from {
       some(source) => copy origins[source.call][source.nth]
       none => List<Size>()
     })
 
-    option: Size? = if options.has(call.layer) { call.layer } else { none }
-    if last_returned.put(call.method, position) is some(next) {
-      (before, after) = numbered_alike(ingredients_in(calls[next].answer()), answer, next)
-      credit(edit found, option, before, origins[next], after)
+    is_option = options.has(call.layer)
+    is_kept = if last_returned.put(call.method, position) is some(next) {
+      (before, after) = numbered_alike(calls[next].answer().ingredients(), answer, next)
+      inherit(edit found, before, origins[next], after)
+    } else if is_option {
+      listed_again(menu, stack, options, call, turners[position])
     } else {
-      // An option that doesn't call `next` isn't credited with what it only lists again.
-      before = if option is none { [] } else { hidden_by(menu, stack, options, call) }
-      credit(edit found, option, before, List.filled(before.size, List<Size>()), answer)
+      List.filled(answer.size, false)
+    }
+
+    for nth in 0..answer.size {
+      if is_kept[nth] { continue }
+      for turner in turners[position][nth] { found[nth].push_unique(turner) }
+      if is_option { found[nth].push_unique(call.layer) }
     }
 
     origins[position] = found
@@ -39,23 +46,13 @@ pub fn find(menu: Menu, standard: [Size], stack: [Size], served: Plate) -> List<
   origins[0]
 }
 
-// Returns what the standard layers beneath a call would have answered in its place.
-fn hidden_by(menu: Menu, stack: [Size], options: [Size], call: Call) -> List<Ingredient> {
-  height = stack.find(call.layer) else panic("only the stack's layers are called")
-  omitted = Omission { layers: options, methods: [call.method] }
-  answer = interpreter.answer_beneath(menu, stack, omitted, height, call.method) else return []
-  ingredients_in(answer)
-}
-
-// An item has the origin of the one whose place it took, and is the option's too unless it was
-// kept.
-fn credit(
+// Gives each item the origin of the one whose place it took, and returns whether it's that one.
+fn inherit(
   edit found: List<Origin>,
-  option: Size?,
   before: [Ingredient],
   earlier: [Origin],
   answer: [Ingredient],
-) {
+) -> List<Bool> {
   alignment = align_ingredients(before, answer)
   var is_kept = List.filled(answer.size, false), start = alignment.first.size
   for nth, piece in alignment.became {
@@ -65,10 +62,39 @@ fn credit(
     start += piece.size
   }
 
-  layer = option else return
-  for nth in 0..answer.size {
-    if not is_kept[nth] { found[nth].push_unique(layer) }
+  is_kept
+}
+
+// An option that doesn't call `next` is compared with what the dish itself would have answered, so
+// that it isn't credited with what it only lists again. Returns whether each item is one of those.
+fn listed_again(
+  menu: Menu,
+  stack: [Size],
+  options: [Size],
+  call: Call,
+  turners: [Origin],
+) -> List<Bool> {
+  answer = call.answer().ingredients()
+  hidden = hidden_by(menu, stack, options, call)
+  var is_kept = align_ingredients(hidden, answer).kept(names_of(hidden)).map(at => at is not none)
+  if turners.all(named => named.is_empty()) { return is_kept }
+
+  // A helper that turned this option's `if` may have turned one of the dish's too.
+  without_others = stack.filter(layer => layer == call.layer or not options.has(layer))
+  usual = names_of(hidden_by(menu, without_others, options, call))
+  for nth, item in answer {
+    if not turners[nth].is_empty() and not usual.has(item.name) { is_kept[nth] = false }
   }
+
+  is_kept
+}
+
+// Returns what the standard layers beneath a call would have answered in its place.
+fn hidden_by(menu: Menu, stack: [Size], options: [Size], call: Call) -> List<Ingredient> {
+  height = stack.find(call.layer) else panic("only the stack's layers are called")
+  omitted = Omission { layers: copy options, methods: [call.method] }
+  answer = interpreter.answer_beneath(menu, stack, omitted, height, call.method) else return []
+  answer.ingredients()
 }
 
 // Copies of an item were called for in one place, so that can't tell them apart. This numbers the
@@ -107,15 +133,6 @@ fn in_order_of_return(calls: [Call]) -> List<Size> {
   }
 
   returned + running.reversed()
-}
-
-fn ingredients_in(answer: Value) -> List<Ingredient> {
-  match answer {
-    :ingredient(ingredient) => [ingredient]
-    :list(items) =>
-      items.filter_map(item => if item is :ingredient(ingredient) { ingredient } else { none })
-    else => []
-  }
 }
 
 // Leaves origins on just the items that the ticket asks for. It may take an option's item for a
@@ -165,7 +182,7 @@ fn originals_of(served: Plate) -> List<Source> {
   calls = ingredient_calls(served)
   var originals = List.filled(calls.size, List<Source>())
   for call in in_order_of_return(calls) {
-    answer = ingredients_in(calls[call].answer())
+    answer = calls[call].answer().ingredients()
     originals[call] = List.filled_by(answer.size, nth => match answer[nth].taken_from {
       some(source) => originals[source.call][source.nth]
       none => Source { call, nth }

@@ -231,3 +231,63 @@ test "moving two steps past a third is told as moving that one" {
     "MOVE TO STEP 2: Salt [flip_last rest_last]",
   ]
 }
+
+const cantina = `
+  ingredient bun, beef, tofu, onion, cheese, mayo, chili, lime
+  dish burger {
+    patty = beef
+    spicy = false
+    dip = if self.spicy { chili } else { mayo }
+    ingredients = [bun, self.patty, onion]
+    price = $5
+  }
+  dish bare { ingredients = [bun]  price = $1 }
+  mixin hot { spicy = true }
+  mixin hotter { spicy = true }
+  mixin mild { spicy = false }
+  mixin meatless { patty = tofu }
+  mixin melt { ingredients = next.add_after(tofu, cheese) }
+  mixin light { dip = if self.spicy { chili } else { [] } }
+  mixin sauce { ingredients = [if self.spicy { chili } else { mayo }, next, lime] }
+  mixin limey {
+    ingredients = [if self.spicy { lime } else if self.patty == tofu { lime } else { [] }, next]
+  }
+  mixin dipped { ingredients = [next, self.dip] }
+  mixin zesty { ingredients = if next.has(tofu) { [lime, next] } else { next } }
+  mixin capped { ingredients = if next.has(self.patty) { [cheese, next] } else { next } }
+  mixin picky { ingredients = if self.spicy { [next, onion] } else { next.without(onion) } }
+  mixin twice { ingredients = if self.spicy { for x in next { [x, x] } } else { next } }
+  `
+
+fn first_line(order: Str) -> Text { ticket(order, cantina)[0] }
+
+test "an option is named for what an `if` picks just if its helper turned it" {
+  expect ticket("burger hot sauce", cantina)
+    == ["ADD chili FIRST [hot sauce]", "ADD lime AFTER onion [sauce]"]
+  expect first_line("burger mild sauce") == "ADD mayo FIRST [sauce]"
+  expect first_line("burger hot hotter sauce") == "ADD chili FIRST [hot sauce]"
+  expect first_line("burger hot mild sauce") == "ADD mayo FIRST [mild sauce]"
+  expect first_line("burger hot meatless limey") == "ADD lime FIRST [hot limey]"
+  expect first_line("burger meatless melt sauce") == "ADD mayo FIRST [sauce]"
+}
+
+test "so is one without which the `if` has no answer" {
+  expect ticket("bare mild sauce", cantina)
+    == ["ADD mayo FIRST [mild sauce]", "ADD lime AFTER bun [sauce]"]
+}
+
+test "the `if` may be in a helper, of the dish or of an option" {
+  expect first_line("burger hot dipped") == "ADD chili AFTER onion [hot dipped]"
+  expect first_line("burger hot light dipped") == "ADD chili AFTER onion [hot light dipped]"
+}
+
+test "nobody's named for an `if` that only looks at `next`, or whose two sides change alike" {
+  expect first_line("burger meatless zesty") == "ADD lime FIRST [zesty]"
+  expect first_line("burger meatless capped") == "ADD cheese FIRST [capped]"
+}
+
+test "a turned `if` picks the items that it adds or copies, and not those that it passes on" {
+  expect ticket("burger hot picky", cantina) == ["ADD onion AFTER onion [hot picky]"]
+  expect ticket("bare hot twice", cantina) == ["ADD bun AFTER bun [hot twice]"]
+  expect ticket("burger hot twice", cantina).all(line => line.ends_with("[hot twice]"))
+}

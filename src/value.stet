@@ -96,6 +96,15 @@ pub fn Value.items(take self) -> List<Value> {
   }
 }
 
+pub fn Value.ingredients(self) -> List<Ingredient> {
+  match self {
+    :ingredient(ingredient) => [ingredient]
+    :list(items) =>
+      items.filter_map(item => if item is :ingredient(ingredient) { ingredient } else { none })
+    else => []
+  }
+}
+
 pub fn Value.called_for(self, at: Size) -> Value {
   match self {
     :text(mention) => :text(Mention { ..mention, at })

@@ -56,6 +56,28 @@ awk 'BEGIN {
 "$PROGRAM" tall.menu d m > out
 [ "$(tail -n 2 out)" = "$(printf '  D\n  SUB egg FOR EACH ham  [m]')" ]
 
+# One option turns an `if` for each of its 2,500 hams.
+sed 's/next.replace(ham, egg)/for x in next { if x == ham and self.spicy { egg } else { x } }/
+  s/dish d {/mixin hot before m { spicy = true }  & spicy = false/' tall.menu > spicy.menu
+"$PROGRAM" spicy.menu d hot m > out
+[ "$(tail -n 1 out)" = '  SUB egg FOR EACH ham  [hot, m]' ]
+
+# Each of 100 options turns the `if` of one of 100 others.
+awk 'BEGIN {
+  print "ingredient ham, egg  dish d { ingredients = []  price = $1"
+  for (i = 0; i < 100; i++) print "is_on" i " = false"
+  print "}"
+  for (i = 0; i < 100; i++) print "mixin on" i " { is_on" i " = true }"
+  for (i = 0; i < 100; i++) {
+    print "mixin m" i " extends on" i
+    print "{ ingredients = if self.is_on" i " { [next, egg] } else { next } }"
+  }
+  print "order d with m0"
+  for (i = 1; i < 100; i++) print ", m" i
+}' > turns.menu
+"$PROGRAM" turns.menu > out
+[ "$(grep -c '  egg  \[on\([0-9]*\), m\1\]$' out)" = 100 ]
+
 # Each of 2,500 like steps that are left out has its own line.
 awk 'BEGIN {
   print "mixin m { instructions = next.without(\"Sear\") }"
