@@ -2,11 +2,12 @@
 # Runs the built program's --check, $PROGRAM, on a restaurant's menu and at the limit.
 set -eu
 
-# Checks big.menu with the arguments that follow an exit code and the output's last line.
+# Checks big.menu with the arguments that follow an exit code and the output's last line. It may
+# take $seconds, if that's set.
 expect_check() {
   wanted_code=$1 wanted_line=$2 code=0
   shift 2
-  "$PROGRAM" big.menu --check "$@" > out 2> err || code=$?
+  timeout "${seconds-0}" "$PROGRAM" big.menu --check "$@" > out 2> err || code=$?
   [ "$code" = "$wanted_code" ] && [ "$(tail -n 1 out)" = "$wanted_line" ] || {
     echo "expected $wanted_code and '$wanted_line', but got $code:"; tail -n 5 out err; exit 1
   }
@@ -40,3 +41,22 @@ expect_check 0 'Orders checked: 1414' --up-to 2
 
 echo 'mixin crispy for bacon {}' >> big.menu
 expect_check 2 '' --up-to 2
+
+# Writes a pizza with this many toppings, of which it comes with the first 8.
+write_pizza() {
+  awk -v toppings="$1" 'BEGIN {
+    print "ingredient crust  dish pizza with t0, t1, t2, t3, t4, t5, t6, t7"
+    print "{ ingredients = [crust]  price = $9 }"
+    for (i = 0; i < toppings; i++)
+      print "ingredient t" i "  mixin t" i " { ingredients = [next, t" i "]  price = next + $1 }"
+  }' > big.menu
+}
+
+# Tapping a standard topping makes no new pizza, so these take a second or two, and not minutes.
+seconds=30
+write_pizza 16
+expect_check 0 'Orders checked: 65536' --up-to 16
+[ "$(grep -c '^  t[0-9]*, t[0-9]* in pizza' out)" = 120 ]
+
+write_pizza 18
+expect_check 0 'Orders checked: 262144' --up-to 18
