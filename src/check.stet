@@ -109,6 +109,9 @@ fn Findings.try_dish(edit self, menu: Menu, ranking: Ranking, dish: Size, up_to:
   claim are_real(menu, self)
   claim if @is_clean() { (old self).is_clean() and is_sound_dish(menu, dish, up_to) }
 
+  // A check's work goes by the different stacks, and not by the sets of taps that make them.
+  claim before Slider.passings(_, layers) { not Slider.passings(stack: layers) called }
+
   if standard_refusal(menu, dish) is some(mistake) {
     @order_count += 1
     @refusals.push(Refusal { order: Selection { dish, options: [] }, mistake })
