@@ -172,7 +172,8 @@ the others at their numbers, lowest first.
 On each it tries every set of zero to N mixins (3 by default) that `for` and `excludes` allow, even
 those that come as standard. Smaller sets go first, and then they go in dictionary fashion by layer
 order. Sample orders play no part. So `crispy for bacon` is tried in just the sets that bring in
-bacon, or on a dish that comes with it.
+bacon, or on a dish that comes with it. Sets that come to the same layers are each counted, but only
+cooked for the first.
 
 ```
 Refused

@@ -124,20 +124,29 @@ fn Findings.try_dish(edit self, menu: Menu, ranking: Ranking, dish: Size, up_to:
   // These are the sets that are listed, and those that have all the options of one that is. That
   // includes sets that aren't allowed, since one more option may bring in what they lack.
   var covered = Set<List<Size>>()
-  sets = option_sets.all(candidates(menu, dish), up_to)
+  var tried_stacks = Set<List<Size>>()
+  mixins = candidates(menu, dish)
+  sets = option_sets.all(mixins, up_to)
   for at, options in sets {
     invariant if @is_clean() {
       (old self).is_clean()
         and covered.is_empty()
-        and every done in sets[..at] { is_sound(menu, dish, done) }
+        and (every done in sets[..at] { is_sound(menu, dish, done) })
+        and every tried in tried_stacks { is_sound_stack(menu, standard, tried) }
     }
+
+    invariant every Slider.passings(_, slid) returned _ { tried_stacks.has(slid) }
 
     is_covered = has_one_more_than_any(options, covered)
     if is_covered { covered.add(options) }
     layers = stack(menu, dish, options)
     if objection(menu, dish, layers) is not none { continue }
-    order = Selection { dish, options }
     @order_count += 1
+
+    // Tapping what's standard or inherited makes no new stack. The set without those taps came
+    // first, so it has shown the same pairs, and covers this one if it was refused.
+    if not tried_stacks.add(layers) { continue }
+    order = Selection { dish, options }
     unasked = unasked_helper(menu, standard, layers)
     if not is_covered and (unasked else refusal(menu, layers)) is some(mistake) {
       covered.add(options)
@@ -147,6 +156,8 @@ fn Findings.try_dish(edit self, menu: Menu, ranking: Ranking, dish: Size, up_to:
     // No sequence of its layers would make an order ask for a helper.
     if unasked is none { @note(order, slider.passings(layers), proof_only(menu)) }
   }
+
+  proof candidates_suffice(menu, dish, up_to, mixins, sets)
 }
 
 fn Findings.note(edit self, order: Selection, passings: [Passing], menu: ProofOnly<Menu>) {
@@ -211,12 +222,14 @@ spec fn is_sound(menu: Menu, dish: Size, options: [Size]) -> Bool {
   if stack(menu, dish, []) returns plain
       and stack(menu, dish, options) returns whole
       and is_allowed(menu, whole) {
-    has_needs_met(menu, plain)
-      and has_helpers_asked_for(menu, plain, whole)
-      and cook(menu, plain) succeeds
-      and cook(menu, whole) succeeds
-      and is_steady(menu, plain, whole)
+    has_needs_met(menu, plain) and cook(menu, plain) succeeds and is_sound_stack(menu, plain, whole)
   }
+}
+
+spec fn is_sound_stack(menu: Menu, plain: [Size], whole: [Size]) -> Bool {
+  has_helpers_asked_for(menu, plain, whole)
+    and cook(menu, whole) succeeds
+    and is_steady(menu, plain, whole)
 }
 
 spec fn are_real(menu: Menu, findings: Findings) -> Bool {
@@ -280,4 +293,23 @@ proof fn hopeless_is_left_out(
       }
     }
   }
+}
+
+// A set that wasn't tried has a mixin that's ruled out, so it isn't allowed.
+proof fn candidates_suffice(
+  menu: Menu,
+  dish: Size,
+  up_to: Size,
+  mixins: [Size],
+  sets: [List<Size>],
+) {
+  require every at, layer in menu.layers {
+    if layer.kind == :mixin { mixins.has(at) or is_ruled_out(menu, dish, at) }
+  }
+
+  require every set: List<Size> {
+    if option_sets.is_set_of(set, mixins) and set.size <= up_to { sets.has(set) }
+  }
+
+  claim if every set in sets { is_sound(menu, dish, set) } { is_sound_dish(menu, dish, up_to) }
 }
