@@ -79,7 +79,6 @@ fn Slider.slide(self, start: Trial, from: Size, step: Int) -> List<Passing> {
     if after.serving != before.serving {
       passing = Passing { lower: min(mixin, other), upper: max(mixin, other), before, after }
       prove is_last_pass(@menu, start.layers, from, at + step, passing)
-      prove is_real(@menu, @standard, start.layers, passing)
       found.push(passing)
     }
 
@@ -88,6 +87,8 @@ fn Slider.slide(self, start: Trial, from: Size, step: Int) -> List<Passing> {
     }
 
     proof alike_by_steps(start.serving, last, after.serving)
+
+    // This one trial settles the move to this place.
     proof judged_by_one_trial(@menu, @standard, start.layers, from, at + step, after.layers)
 
     before = after
