@@ -146,12 +146,12 @@ then follows. An order that ends with the standard ingredients has no ingredient
 ingredient took two options, as when one says `patty = tofu` and another adds a second `self.patty`,
 its line names both, whichever applies first.
 
-So does the ingredient's Assembly line, and so do both lines when one option's helper turns the `if`
-by which another picks it. With `hot { spicy = true }`, the chili from
-`if self.spicy { chili } else { mayo }` names `hot` too. An option isn't named if its helper leaves
-the `if` going the same way, or for an ingredient that both branches give. That has limits:
-- The condition has to look at `self`, directly or through a loop's variable. An `if` that only looks
-  at `next`, such as `if next.has(tofu)`, doesn't name the earlier option that brought the tofu.
+When one option's helper turns the `if` by which another picks an ingredient, its ticket and
+Assembly lines name both too. With `hot { spicy = true }`, the chili from
+`if self.spicy { chili } else { mayo }` names `hot`. An option isn't named if its helper leaves the
+`if` going the same way, or for an ingredient that both branches give. There are two limits:
+- The condition has to look at `self`, directly or through a loop's variable. An `if` that only
+  looks at `next`, such as `if next.has(tofu)`, doesn't name an earlier option that brought tofu.
 - The ingredient has to come out of the `if`. One that picks a number, or where an ingredient goes,
   isn't followed.
 
@@ -261,6 +261,7 @@ Checks:
   mixins, including those that are only allowed together. One case is only tested: that it notices
   when moving a standard mixin leaves the standard dish unable to be made.
 - Each order that a check finds refused is refused.
+- It slides the same layers of a dish only once, however many sets of options come to them.
 - No rule ranks a pair that a check lists, and swapping the two makes a difference in some allowed
   order. Under Unranked, that's to the price, the contents or whether it's served. Under Sequence
   only, it's to the sequence.
