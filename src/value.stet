@@ -210,12 +210,14 @@ pub fn ListMethod.call(self, list: [Value], arguments: [Value]) -> Value {
   }
 
   sought = arguments[0].items()
+
+  // Finding nothing here would serve the onion to someone who asked for `without("onion")`.
+  if self is :has | :count | :without | :replace and first_misfit(list, sought) is some(value) {
+    reason = "nothing in the list is {value.kind()}"
+    fail Misuse { message: "{@name} can't look for {value.source()}, since {reason}" }
+  }
+
   match self {
-    // Finding nothing here would serve the onion to someone who asked for `without("onion")`.
-    :has | :count | :without | :replace
-      if first_misfit(list, sought) is some(value) => fail Misuse {
-        message: "{@name} can't look for {value.source()}, since nothing in the list is {value.kind()}",
-      }
     :has => :truth(list.any(item => item.is_among(sought)))
     :count => :number(list.count(item => item.is_among(sought)))
     :without => rewrite(list, sought, _ => [])
