@@ -72,8 +72,8 @@ did nothing until a later option was on. The options come once each, in layer or
 ## The language
 A file has `ingredient a, b`, `group name = a, b`, `dish`, `mixin` and `order dish with a, b`, in
 any sequence. Names are lower-case words joined by underscores, and `#` starts a comment. A name
-can't hold combining marks, so most Hindi and Thai words are refused, as is an ñ that's typed as two
-characters.
+can hold any letter but no combining mark, so most Hindi and Thai words are refused, as is an ñ
+that's typed as two characters.
 
 | After a layer's name | Means |
 |-|-|
