@@ -30,19 +30,21 @@ None.
   one list, so `for burger for bacon` asks for either, and not both.
 - `after` and `before` hold through layers that an order doesn't have: if a is after b and b is
   after c, then a is after c. So does the `after` that comes with being `for` a mixin.
-- A comment runs to the next line feed. A carriage return by itself doesn't end it.
+- A comment runs to the next line feed. A carriage return by itself doesn't end it, so in a file
+  whose lines all end that way, a comment hides the rest, and `--check` only sees what's left.
 - Money is in dollars and cents. Dividing it rounds to the nearest cent, with halves away from zero.
-  Dividing a number rounds toward zero.
+  Dividing a number rounds toward zero, so `price = 50 / 100 * next` makes the dish free.
 - `==` and `!=` refuse two values of different kinds, unless one is a list. Then the other stands
   for a list of itself, so `beef == [beef]` is true and `beef == []` is false.
 - `add_before` and `add_after` refuse the order if they find nothing to go beside, so that nobody
   pays for a topping that never arrives. `without` and `replace` just do nothing, if what they look
-  for is of the right kind.
+  for is of the right kind, and the option is still charged for.
 - So that the stack can't overflow, an expression nests at most 500 deep, and an evaluation 1,000
   deep, which is about 500 layers that each call `next`.
 
 ### Orders
-- Any mixin can be tapped, and tapping one twice is the same as tapping it once.
+- Any mixin can be tapped, and tapping one twice is the same as tapping it once. Tapping one that
+  comes as standard changes nothing but the report's heading, and nothing says so.
 - An order is refused if its standard dish can't be made, since its ticket would have no base. If
   the dish comes with a mixin whose `for` names a mixin, and has nothing that it's for, that's the
   reason given, whatever else is wrong with the order. Only an unknown name is reported first.
@@ -56,16 +58,19 @@ None.
   and another puts in elsewhere is a `MOVE`, by both.
 - When two steps change places, the ticket may give either one as the step that moved. Moving two
   past a third is told as moving that one, unless another step has its words.
+- Steps that differ only by a space at the end are different steps, but look alike on the ticket.
+  With `"Sear"` and `"Sear "`, leaving out either one reads `SKIP: Sear`, with no `#1` or `#2`.
 
 ### Who's named on a line
 - If a dish can't be made until a later layer is on, the layers that waited are named together with
-  that one, and the ticket counts them as one option. A subtotal below zero is no reason to wait.
-  An option that only changes the price changes no Assembly or ticket line, unless it's among such
-  layers, or the ingredients or steps depend on the price.
+  that one, even a bystander between them, and the ticket counts them as one option. A subtotal
+  below zero is no reason to wait. An option that only changes the price changes no Assembly or
+  ticket line, unless it's among such layers, or the ingredients or steps depend on the price.
 - Where an option acts only through a later override, `NO` lines, step lines, the Instructions and
   the bill name the later one.
 - On an Assembly line, the standard dish's layers come before the options, even an option that
-  applies beneath one of them.
+  applies beneath one of them. A standard mixin isn't named for what it adds to an option's item: on
+  a dish that comes with `cheesy`, the slice on a second patty names just `double`.
 - An ingredient line doesn't name an option for an addition that a later one took away, nor the one
   that took it: doubling the beef and then leaving it out is `NO beef`, by the second option alone.
 - Like items are told apart by where the menu called for each, so of two copies of one item, either

@@ -95,6 +95,8 @@ mixin extra_crispy for blt, crispy { ... }
 ```
 - Any one of them will do, whether it was tapped, inherited or comes as standard. `for` never brings
   one in.
+- It asks for a layer, and not an ingredient. So `crispy` is still served and charged for if
+  `no_bacon` takes the bacon off, and `--check` passes that. Add `excludes no_bacon` to prevent it.
 - The mixin applies after every mixin that its `for` names, just as if it said `after` too.
 - An order with none of them is refused: `can't make burger with on_side: on_side needs mayo or
   ketchup`. If the `for` names only dishes, the reason reads `double is for burger, not salad`.
@@ -206,7 +208,8 @@ Orders checked: 42
 
 It exits with 1 if Refused or Unranked has an entry. It exits with 2, before trying anything, if
 there are over 1,000,000 sets in all, counting for each dish the sets of the mixins that it allows
-singly, or that only lack another mixin which is counted. `--calls` can't be used with it.
+singly, or that only lack another mixin which is counted. `--calls` can't be used with it. It prints
+nothing until it ends, which takes minutes if it tries every set of 19 toppings.
 
 **A clean check promises** that every allowed order of those dishes with up to N options is served,
 and that moving any one of its mixins to another allowed place changes neither its price nor which
@@ -214,10 +217,13 @@ ingredients and steps it has, or how many.
 
 **It doesn't promise** anything about:
 - orders of more than N options, or dishes that weren't checked. Some clashes only show with one
-  more option.
+  more option, as four $2 coupons do on a $6 burger, and the output doesn't say where it stopped.
 - moving two or more mixins at once, or moving dishes. A new rule or an edit to the file can do
-  that, so check again after each.
-- the sequence of the ingredients and steps, or which layers a line names.
+  that, so check again after each. It can miss two discounts that no rule ranks, if each is held in
+  place by a third mixin. It also passes `dish large_meal extends meal, large`, whose price may
+  depend on which of those two is written first.
+- the sequence of the ingredients and steps, or which layers a line names. Wrapping a burger before
+  frying its bacon is listed under Sequence only, and passes.
 - whether a price is the one that you meant, or a ranked pair is the right way around.
 
 ## How sure it is
