@@ -2,8 +2,8 @@
 // The model adds up their amounts, and calls none of the program's code.
 import ./menu { load }
 import ./mistake { Mistake }
-import ./orders { order_of }
 import ./report
+import ./test_support { order_of }
 
 type Dollars = Int where -9 <= it <= 9
 data Layer { dollars: Dollars, is_standard: Bool }

@@ -1,5 +1,5 @@
 import ./alignment { choose_cuts }
-import ./cook { follow_ticket }
+import ./ticket_follower { follow_ticket }
 
 fn lines_between(standard: [Text], wanted: [Text]) -> List<Text> {
   changes = between(standard, wanted, choose_cuts(standard, wanted))

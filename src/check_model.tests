@@ -3,8 +3,8 @@
 import ./check
 import ./check_report
 import ./menu { Menu, load }
-import ./orders { order_of }
 import ./report
+import ./test_support { order_of }
 
 type Food = bun | ham | egg
 type Step = toast | wrap

@@ -2,7 +2,7 @@
 // it looks at, from above it or beneath. The model is told what each option does, and calls none of
 // the program's code.
 import ./menu { load }
-import ./orders { history_of }
+import ./test_support { history_of }
 import ./ticket
 
 type Patty = beef | tofu | ham

@@ -2,9 +2,9 @@
 // mixins. The model is told what each layer does, and calls none of the program's code.
 import ./history { History }
 import ./menu { Menu, load }
-import ./orders { history_of }
 import ./origins
 import ./stacking
+import ./test_support { history_of }
 import ./ticket
 
 type Food = beef | tofu | ham

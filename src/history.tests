@@ -1,5 +1,5 @@
 import ./menu { load }
-import ./orders { history_of }
+import ./test_support { history_of }
 import ./value { show_cents }
 
 const source = `

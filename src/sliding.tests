@@ -1,6 +1,6 @@
 import ./menu { load }
-import ./orders { order_of }
 import ./stacking
+import ./test_support { order_of }
 
 // Returns the layers after each passing, with "!" if it changed the contents.
 fn passings_of(source: Str, words: Str) -> List<Text> {

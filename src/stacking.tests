@@ -1,5 +1,5 @@
 import ./menu { load }
-import ./orders { order_of }
+import ./test_support { order_of }
 
 const source = `
   dish burger {}

@@ -1,10 +1,10 @@
 // Checks the step lines on generated orders whose steps often have the same words. The model is
 // told what each option does, and follows every step through it. It never compares two lists, and
 // calls none of the program's code.
-import ./cook { follow_steps, read_step }
 import ./menu { load }
-import ./orders { history_of }
+import ./test_support { history_of }
 import ./ticket
+import ./ticket_follower { follow_steps, read_step }
 
 type Words = sear | flip | salt
 

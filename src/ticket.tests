@@ -1,5 +1,5 @@
 import ./menu { load }
-import ./orders { history_of }
+import ./test_support { history_of }
 
 const source = `
   ingredient paper, bun, beef, tofu, onion, cheese

@@ -2,7 +2,7 @@
 // each option does, and does it to a pile for each standard item. It never compares two lists, and
 // calls none of the program's code.
 import ./menu { load }
-import ./orders { history_of }
+import ./test_support { history_of }
 import ./ticket
 
 type Food = bun | beef | onion | tofu | ham | egg

@@ -3,7 +3,7 @@
 // never compares two lists, and calls none of the program's code.
 import ./history { Listing, Traced }
 import ./menu { load }
-import ./orders { history_of }
+import ./test_support { history_of }
 
 type Food = bun | beef | onion | tofu | ham
 type Dish = List<Food> where it.size <= 6

@@ -1,10 +1,12 @@
 // Checks who is named for each ingredient, on generated orders whose options may override `patty`.
 // The model is told what each option does, and calls none of the program's code.
-import ./cook { follow_ticket }
 import ./history { History }
-import ./menu { load }
-import ./orders { history_of }
+import ./interpreter
+import ./menu { Menu, load }
+import ./origins
+import ./test_support { history_of }
 import ./ticket
+import ./ticket_follower { follow_ticket }
 
 type Food = bun | beef | onion | tofu | ham | egg | fish | kale
 type Action = choose_patty | top_with_patty | leave_out | swap | add_after | add_before | double
@@ -87,7 +89,7 @@ fn check_origins(options: [Option]) {
   menu = menu_of(options)
   stack: List<Size> = List.filled_by(menu.layers.size, layer => layer)
   plate = interpreter.cook(menu, stack)
-  found = find(menu, [0], stack, plate)
+  found = origins.find(menu, [0], stack, plate)
   served = List.filled_by(found.size, at => Item {
     food: food_named(plate.ingredients[at].name),
     options: menu.names(found[at]),
