@@ -2,8 +2,7 @@
 // it looks at, from above it or beneath. The model is told what each option does, and calls none of
 // the program's code.
 import ./menu { load }
-import ./test_support { history_of }
-import ./ticket
+import ./test_support { listing_of, ticket_of, with_every_option }
 
 type Patty = beef | tofu | ham
 type Setting = spicy(Bool) | patty(Patty)
@@ -82,18 +81,18 @@ fn named_for_sauce(settings: [Setting], sauce_at: Size, body: Str, sauce: Str) -
       }
       `
   )
-  history = history_of(menu, menu.layers.map(layer => layer.name).join(" "))
-  lines = history.trace(:ingredients)
+  order = with_every_option(menu)
+  lines = listing_of(menu, order, :ingredients)
 
   // What both branches give isn't picked by the `if`.
   [bun, _, onion, picked] = lines else panic("the dish has four ingredients")
-  expect menu.names(bun.layers) == ["d"] and menu.names(onion.layers) == ["sauce"]
+  expect bun.names == ["d"] and onion.names == ["sauce"]
   expect picked.text == sauce
 
   // The ticket's line for the sauce also tells what became of the patty.
-  [asked] = ticket.lines(history) else panic("the sauce goes after the patty")
-  expect picked.layers.all(layer => asked.layers.has(layer))
-  menu.names(picked.layers)
+  [asked] = ticket_of(menu, order) else panic("the sauce goes after the patty")
+  expect picked.names.all(name => asked.names.has(name))
+  picked.names
 }
 
 test "the options that turn an `if` are named for what it picks, and no others" (

@@ -1,11 +1,9 @@
 // Checks who's named when options override methods outright, on generated dishes that come with
 // mixins. The model is told what each layer does, and calls none of the program's code.
-import ./history { History }
 import ./menu { Menu, load }
 import ./origins
 import ./stacking
-import ./test_support { history_of }
-import ./ticket
+import ./test_support { Line, history_of, listing_of, ticket_of }
 
 type Food = beef | tofu | ham
 
@@ -27,8 +25,8 @@ table Action.source(self) -> Text {
   :list_again(food)   => "ingredients = [bun, self.patty, {food.name}]"
 }
 
-// Orders every layer, and a coupon if there's a place to write it.
-fn order_all(layers: [Layer], coupon_at: Size? = none) -> (Menu, History) {
+// Returns a menu and an order that has every layer, and a coupon if there's a place to write it.
+fn order_all(layers: [Layer], coupon_at: Size? = none) -> (Menu, Text) {
   var mixins = List<Text>(), heading = "dish d", order = "d"
   for n, layer in layers {
     mixins.push("mixin m{n} \{ {layer.action.source()} }\n")
@@ -42,14 +40,12 @@ fn order_all(layers: [Layer], coupon_at: Size? = none) -> (Menu, History) {
 
   body = `{ patty = beef  ingredients = [bun, self.patty]  price = $5 }`
   menu = load("ingredient bun, beef, tofu, ham\n{heading} {body}\n{mixins.join("")}")
-  history = history_of(menu, order)
-  (menu, history)
+  (menu, order)
 }
 
-fn food_lines(layers: [Layer], coupon_at: Size? = none) -> List<Text> {
-  (menu, history) = order_all(layers, coupon_at)
-  lines = history.trace(:ingredients) + ticket.lines(history)
-  lines.map(line => "{line.text} {menu.names(line.layers)}")
+fn food_lines(layers: [Layer], coupon_at: Size? = none) -> List<Line> {
+  (menu, order) = order_all(layers, coupon_at)
+  listing_of(menu, order, :ingredients) + ticket_of(menu, order)
 }
 
 test "the Assembly and the ticket are the same with a coupon, wherever it's written" (
@@ -68,7 +64,8 @@ test "one more patty comes from the option that chose it, unless the dish has it
     chooser = if food == usual { [] } else { ["m{n}"] }
   }
 
-  (menu, history) = order_all(layers + [Layer { action: :top_with_patty, is_standard: false }])
+  (menu, order) = order_all(layers + [Layer { action: :top_with_patty, is_standard: false }])
+  history = history_of(menu, order)
   found = origins.find(menu, stacking.stack(menu, 0, []), history.stack, history.served())
   expect menu.names(found[found.size - 1]) == chooser + ["m{layers.size}"]
 }

@@ -1,5 +1,5 @@
 import ./menu { load }
-import ./test_support { history_of }
+import ./test_support { history_of, listing_of, written_out }
 import ./value { show_cents }
 
 const source = `
@@ -35,10 +35,7 @@ const cafe = `
   `
 
 fn traced(order: Str, listing: Listing, menu_source: Str = source) -> List<Text> {
-  menu = load(menu_source)
-  history_of(menu, order)
-    .trace(listing)
-    .map(line => "{line.text}: {menu.names(line.layers).join(" ")}")
+  written_out(listing_of(load(menu_source), order, listing))
 }
 
 fn billed(order: Str) -> List<Text> {
@@ -52,36 +49,36 @@ fn billed(order: Str) -> List<Text> {
 
 test "an item is traced to the layer that added it, and those that swapped it" {
   expect traced("burger meatless double", :ingredients)
-    == ["bun: sandwich burger", "tofu: sandwich burger meatless", "tofu: double meatless"]
-  expect traced("burger meatless", :instructions) == ["Grill tofu: sandwich burger meatless"]
+    == ["bun [sandwich burger]", "tofu [sandwich burger meatless]", "tofu [double meatless]"]
+  expect traced("burger meatless", :instructions) == ["Grill tofu [sandwich burger meatless]"]
 }
 
 test "an option isn't credited with an ingredient that it never touched" {
-  expect traced("open wrap", :ingredients) == ["lettuce: open wrap", "beef: open"]
+  expect traced("open wrap", :ingredients) == ["lettuce [open wrap]", "beef [open]"]
 }
 
 test "an option isn't credited with a step that it never touched" {
-  expect traced("open grill_first", :instructions) == ["Grill: grill_first", "Toast: open"]
+  expect traced("open grill_first", :instructions) == ["Grill [grill_first]", "Toast [open]"]
 }
 
 test "an option is named for its ingredient even if that waits for a later override" {
   expect traced("burger meatless tofu_melt", :ingredients, cafe) == [
-    "bun: burger",
-    "tofu: burger meatless",
-    "cheese: tofu_melt meatless",
-    "onion: burger",
-    "bun: burger",
+    "bun [burger]",
+    "tofu [burger meatless]",
+    "cheese [tofu_melt meatless]",
+    "onion [burger]",
+    "bun [burger]",
   ]
 }
 
 test "an option is named for an ingredient that a later one moves, or asks it for" {
   expect traced("burger cheese_first cheesy extra_patty meatless", :ingredients, cafe) == [
-    "cheese: cheesy cheese_first",
-    "bun: burger",
-    "tofu: burger meatless",
-    "onion: burger",
-    "tofu: meatless extra_patty",
-    "bun: burger",
+    "cheese [cheesy cheese_first]",
+    "bun [burger]",
+    "tofu [burger meatless]",
+    "onion [burger]",
+    "tofu [meatless extra_patty]",
+    "bun [burger]",
   ]
 }
 

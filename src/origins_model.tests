@@ -1,11 +1,9 @@
 // Checks who is named for each ingredient, on generated orders whose options may override `patty`.
 // The model is told what each option does, and calls none of the program's code.
-import ./history { History }
 import ./interpreter
 import ./menu { Menu, load }
 import ./origins
-import ./test_support { history_of }
-import ./ticket
+import ./test_support { Line, history_of, listing_of, ticket_of, with_every_option, written_out }
 import ./ticket_follower { follow_ticket }
 
 type Food = bun | beef | onion | tofu | ham | egg | fish | kale
@@ -112,20 +110,16 @@ test "an option that put in an ingredient is named on the line that asks for it"
   check_lines(with_own_foods(drawn))
 }
 
-fn with_every_option(menu: Menu) -> History {
-  history_of(menu, menu.layers.map(layer => layer.name).join(" "))
-}
-
-fn ticket_of(options: [Option]) -> List<(Text, List<Text>)> {
+fn ticket_for(options: [Option]) -> List<Line> {
   menu = menu_of(options)
-  ticket.lines(with_every_option(menu)).map(line => (Text(line.text), menu.names(line.layers)))
+  ticket_of(menu, with_every_option(menu))
 }
 
 test "it's named when the ticket takes its item for a standard one of the same kind" {
   patty = Option { action: :choose_patty, target: :onion, food: :onion }
   more = Option { ..patty, action: :add_before }
-  expect ticket_of([patty, more, Option { ..patty, food: :ham }])
-    == [("ADD ham AFTER bun #1", ["m2"]), ("SUB onion FOR beef", ["m0", "m1"])]
+  expect written_out(ticket_for([patty, more, Option { ..patty, food: :ham }]))
+    == ["ADD ham AFTER bun #1 [m2]", "SUB onion FOR beef [m0 m1]"]
   check_lines([
     Option { ..more, target: :egg },
     more,
@@ -152,7 +146,7 @@ test "no line asks for an item that's swapped back, in a row of others like it" 
 }
 
 fn check_lines(options: [Option]) {
-  marked = ticket_of(options).map(((text, names)) => with_marks(text, "@" + names.join("@")))
+  marked = ticket_for(options).map(line => with_marks(line.text, "@" + line.names.join("@")))
   var made = follow_ticket(["bun", "beef", "onion", "bun"], marked).map(item => {
     parts = item.split('@').map(part => Text(part))
     Item { food: food_named(parts[0]), options: copy parts[1..] }
@@ -194,9 +188,9 @@ fn check_named(options: [Option], take made: List<Item>, take wanted: List<Item>
 
 fn check_assembly(options: [Option]) {
   menu = menu_of(options)
-  history = with_every_option(menu)
-  lines = history.trace(:ingredients)
-  made = lines.map(line => Item { food: food_named(line.text), options: menu.names(line.layers) })
+  order = with_every_option(menu)
+  lines = listing_of(menu, order, :ingredients)
+  made = lines.map(line => Item { food: food_named(line.text), options: line.names })
   wanted = model(options)
   if options.any(option => option.action == :double) {
     // Either copy may be credited as the new one, and a later option may part them.
@@ -206,10 +200,11 @@ fn check_assembly(options: [Option]) {
   }
 
   // Each line has all that the ticket credits with its item, once each and in layer order.
-  (first, fates) = history.fates()
+  (first, fates) = history_of(menu, order).fates()
   for at, item in first + fates.flat_map(fate => fate.items) {
-    expect item.layers.all(layer => lines[at].layers.has(layer))
-    expect lines[at].layers == Set.of(lines[at].layers).keys().sorted()
+    expect menu.names(item.layers).all(name => lines[at].names.has(name))
+    expect lines[at].names
+      == menu.layers.map(layer => layer.name).filter(name => lines[at].names.has(name))
   }
 }
 
@@ -231,14 +226,15 @@ test "it's named there when it swaps back what a later option overrides" {
 test "the Assembly names no option for an ingredient that it didn't put in" (drawn: Options) {
   options = with_own_foods(drawn).filter(option => option.action != :choose_patty)
   menu = menu_of(options)
-  lines = with_every_option(menu).trace(:ingredients)
+  lines = listing_of(menu, with_every_option(menu), :ingredients)
   wanted = model(options)
-  expect lines.count(line => line.layers == [0]) == wanted.count(item => item.options.is_empty())
+  expect lines.count(line => line.names == ["base"])
+    == wanted.count(item => item.options.is_empty())
 
   // Copies can't be told apart, so each kind of food is taken together.
   made = lines.map(line => Item {
     food: food_named(line.text),
-    options: menu.names(line.layers.filter(layer => layer != 0)),
+    options: line.names.filter(name => name != "base"),
   })
 
   expect runs(made.sorted_by(food_number)) == runs(wanted.sorted_by(food_number))

@@ -4,7 +4,7 @@ import ./declarations { Order }
 import ./menu { Menu, load }
 import ./mistake { Mistake }
 import ./report { for_order }
-import ./test_support { order_of }
+import ./test_support { order_of, times }
 import ./ticket_follower { follow_steps, follow_ticket }
 
 type Food = bun | beef | tofu | ham
@@ -354,8 +354,6 @@ fn Sketch.check_steps(self, standard: [Layer], layers: [Layer], lines: [List<Tex
     }
   }
 }
-
-fn times(steps: [Text], step: Str) -> Int { steps.count(other => other == step) }
 
 test "a report matches the model" (
   sides: List<Food>,

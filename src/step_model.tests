@@ -2,8 +2,7 @@
 // told what each option does, and follows every step through it. It never compares two lists, and
 // calls none of the program's code.
 import ./menu { load }
-import ./test_support { history_of }
-import ./ticket
+import ./test_support { Line, ticket_of, times }
 import ./ticket_follower { follow_steps, read_step }
 
 type Words = sear | flip | salt
@@ -44,7 +43,7 @@ fn Option.apply(self, dish: [Words], edit steps: List<Step>, name: Text) {
   if @action is :end_with | :do_last { steps.push(Step { words, added_by: name }) }
 }
 
-fn ticket_of(dish: [Words], options: [Option]) -> List<(Text, List<Text>)> {
+fn ticket_for(dish: [Words], options: [Option]) -> List<Line> {
   var source = "dish base \{ ingredients = []  price = $1\n", order = "base"
   for slot, words in dish { source.add("s{slot} = \"{words.name}\"\n") }
   slots = List.filled_by(dish.size, slot => "self.s{slot}")
@@ -54,8 +53,7 @@ fn ticket_of(dish: [Words], options: [Option]) -> List<(Text, List<Text>)> {
     order.add(" m{n}")
   }
 
-  menu = load(source)
-  ticket.lines(history_of(menu, order)).map(line => (Text(line.text), menu.names(line.layers)))
+  ticket_of(load(source), order)
 }
 
 fn check_lines(dish: [Words], options: [Option]) {
@@ -73,14 +71,14 @@ fn check_lines(dish: [Words], options: [Option]) {
     if option.action is :slot_first | :do_last { is_plain = false }
   }
 
-  lines = ticket_of(dish, options)
+  lines = ticket_for(dish, options)
   wanted = steps.map(step => copy step.words)
-  expect follow_steps(standard, lines.map(line => copy line.0)) == wanted
+  expect follow_steps(standard, lines.map(line => copy line.text)) == wanted
   expect lines.is_empty() == (wanted == standard)
 
-  for (text, named) in lines {
-    line = read_step(standard, text) else panic("the cook has read it")
-    expect not named.is_empty()
+  for told in lines {
+    line = read_step(standard, told.text) else panic("the cook has read it")
+    expect not told.names.is_empty()
 
     // STEP only ever means one more, and SKIP one fewer.
     (usual, served) = (times(standard, line.words), times(wanted, line.words))
@@ -92,14 +90,12 @@ fn check_lines(dish: [Words], options: [Option]) {
     if line.from is some(slot) and taken_by.get(slot) is some(name) { own.push(name) }
     if line.number is some(number) and steps[number - 1].added_by is some(name) { own.push(name) }
     if not is_plain { continue }
-    expect own.all(name => named.has(name))
-    if usual > 1 or lines.count(other => other.0.ends_with(line.words)) > 1 {
-      expect named == own.sorted()
+    expect own.all(name => told.names.has(name))
+    if usual > 1 or lines.count(other => other.text.ends_with(line.words)) > 1 {
+      expect told.names == own.sorted()
     }
   }
 }
-
-fn times(steps: [Text], words: Str) -> Int { steps.count(other => other == words) }
 
 test "the step lines leave nothing to guess, and each names who changed its own step" (
   dish: Dish,
@@ -126,10 +122,10 @@ test "a step that's left out or moved is told as that one, whichever others go" 
   check_lines(dish, options)
 
   standard = dish.map(words => Text(words.name))
-  for (text, named) in ticket_of(dish, options) {
-    line = read_step(standard, text) else panic("the cook has read it")
+  for told in ticket_for(dish, options) {
+    line = read_step(standard, told.text) else panic("the cook has read it")
     if times(standard, line.words) == 1 { continue }
     n = options.find_where(option => line.from == option.slot_in(dish))
-    expect n is some(own) and named == ["m{own}"]
+    expect n is some(own) and told.names == ["m{own}"]
   }
 }

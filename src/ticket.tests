@@ -1,5 +1,5 @@
 import ./menu { load }
-import ./test_support { history_of }
+import ./test_support { ticket_of, written_out }
 
 const source = `
   ingredient paper, bun, beef, tofu, onion, cheese
@@ -46,8 +46,7 @@ const cafe = `
   `
 
 fn ticket(order: Str, menu_source: Str = source) -> List<Text> {
-  menu = load(menu_source)
-  lines(history_of(menu, order)).map(line => "{line.text} [{menu.names(line.layers).join(" ")}]")
+  written_out(ticket_of(load(menu_source), order))
 }
 
 test "the standard dish has nothing on its ticket, however it was reached" {

@@ -2,8 +2,7 @@
 // each option does, and does it to a pile for each standard item. It never compares two lists, and
 // calls none of the program's code.
 import ./menu { load }
-import ./test_support { history_of }
-import ./ticket
+import ./test_support { ticket_of, written_out }
 
 type Food = bun | beef | onion | tofu | ham | egg
 type Dish = List<Food> where it.size <= 6
@@ -142,9 +141,6 @@ test "a line tells what became of its own item, and names the options that did i
     source.add(option.source())
     order.add(" m{number}")
 
-    menu = load(source)
-    lines = ticket.lines(history_of(menu, order))
-    expect lines.map(line => "{line.text} [{menu.names(line.layers).join(" ")}]")
-      == model_lines(standard, items)
+    expect written_out(ticket_of(load(source), order)) == model_lines(standard, items)
   }
 }

@@ -1,9 +1,9 @@
 // Checks whom the Assembly and the Instructions credit, on generated orders whose options each do
 // several things. The model is told what an option does, and follows every line through it. It
 // never compares two lists, and calls none of the program's code.
-import ./history { Listing, Traced }
+import ./history { Listing }
 import ./menu { load }
-import ./test_support { history_of }
+import ./test_support { Line, listing_of }
 
 type Food = bun | beef | onion | tofu | ham
 type Dish = List<Food> where it.size <= 6
@@ -57,7 +57,7 @@ fn Action.apply(self, items: [Item], target: Str, food: Str) -> List<Item> {
   result
 }
 
-fn check_credits(listing: Listing, before: [Traced], after: [Traced], items: [Item], option: Size) {
+fn check_credits(listing: Listing, before: [Line], after: [Line], items: [Item], option: Text) {
   expect after.map(line => line.text) == items.map(item => item.food)
 
   gone = List
@@ -65,21 +65,21 @@ fn check_credits(listing: Listing, before: [Traced], after: [Traced], items: [It
     .filter(at => not items.any(item => item.earlier == at))
     .map(at => before[at])
   for at, item in items {
-    layers = after[at].layers
+    names = after[at].names
     if item.earlier is some(earlier) {
       // Nothing says which of two copies is the new one.
-      if not item.is_doubled { expect layers == before[earlier].layers }
+      if not item.is_doubled { expect names == before[earlier].names }
     } else {
       // The Assembly adds whom the ticket credits, which may take this for another item like it.
       kin = gone + before.filter(line => line.text == item.food)
       is_shared = listing == :ingredients
-        and (layers.has(option) or gone.any(line => line.text == item.food))
-        and layers.all(layer => layer == option or kin.any(line => line.layers.has(layer)))
+        and (names.has(option) or gone.any(line => line.text == item.food))
+        and names.all(name => name == option or kin.any(line => line.names.has(name)))
 
       // It's new, or it's swapped for a line that's gone, or it counts as one that's put back.
-      expect layers == [option]
-        or gone.any(line => layers == line.layers + [option])
-        or gone.any(line => layers == line.layers and line.text == item.food)
+      expect names == [option]
+        or gone.any(line => names == line.names + [option])
+        or gone.any(line => names == line.names and line.text == item.food)
         or is_shared
     }
   }
@@ -90,7 +90,7 @@ fn check_trace(listing: Listing, dish: [Food], options: [Option]) {
   var source = "ingredient bun, beef, onion, tofu, ham\n", order = "base"
   source.add("dish plate \{ ingredients = []  price = $1 }\n")
   source.add("dish base extends plate \{ {listing.name} = [{standard}] }\n")
-  var lines = dish.map(food => Traced { text: food.name, layers: [1] })
+  var lines = dish.map(food => Line { text: food.name, names: ["base"] })
   for number, moves in options {
     var items = List.filled_by(lines.size, at => Item { food: lines[at].text, earlier: at })
     var body = "next"
@@ -103,8 +103,8 @@ fn check_trace(listing: Listing, dish: [Food], options: [Option]) {
 
     source.add("mixin m{number} \{ {listing.name} = {body} }\n")
     order.add(" m{number}")
-    traced = history_of(load(source), order).trace(listing)
-    check_credits(listing, lines, traced, items, option: number + 2)
+    traced = listing_of(load(source), order, listing)
+    check_credits(listing, lines, traced, items, option: "m{number}")
     lines = traced
   }
 }
