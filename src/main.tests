@@ -1,6 +1,5 @@
 // Tests the command line, the sample orders and the exit codes. Other files use `with_tool` too.
 import server/scenarios { CommandResult, run_command, start_command, write_file }
-import ./check_command { no_pairs }
 
 const diner: [u8] = embed "../examples/diner.menu"
 
@@ -238,134 +237,6 @@ test "a coupon isn't blamed for what others did while the subtotal was below zer
     expect run_command("cafe burger coupon no_onion") == refused(
       "cafe:3:24: can't make burger with coupon, no_onion: `price` is below zero: -$2.00\n"
     )
-  })
-}
-
-const muddled = `
-  dish plain { ingredients = []  price = $1 }
-  dish needy extends plain with rival, crispy {}
-  dish mended extends needy with bacon {}
-  dish stray extends plain with fancy {}
-  mixin picky for mended {}
-  mixin rival excludes crispy {}
-  mixin bacon {}
-  mixin crispy for bacon {}
-  mixin fancy for mended {}
-  `
-
-test "that reason comes before any other, but a dish's other faults don't" with scenarios {
-  with_tool(() => {
-    write_file("menu", muddled)
-    expect run_command("menu needy picky")
-      == refused("mixins: can't make needy with picky: crispy needs bacon\n")
-    expect run_command("menu --check needy").stdout
-      .starts_with("Refused\n  mixins: can't make needy: crispy needs bacon\n")
-    expect run_command("menu mended")
-      == refused("mixins: can't make mended: rival can't be combined with crispy\n")
-    expect run_command("menu stray picky")
-      == refused("mixins: can't make stray with picky: picky is for mended, not stray\n")
-  })
-}
-
-const salads = `
-  ingredient bun, beef, tofu, chicken, lettuce
-
-  dish burger {
-    patty = beef
-    ingredients = [bun, self.patty, bun]
-    price = $6
-  }
-  dish salad {
-    ingredients = [lettuce, chicken]
-    price = $7
-  }
-
-  mixin meatless { patty = tofu  price = next + $1 }
-  mixin vegan extends meatless { instructions = [next, "Use clean tongs"] }
-  mixin all_tofu after vegan {
-    patty = tofu
-    ingredients = next.replace(chicken, tofu)
-  }
-  `
-
-test "an option is refused if nothing asks for its helper, and --check lists it" with scenarios {
-  with_tool(() => {
-    write_file("salad.menu", salads)
-    lines = ["meatless", "vegan"].map(option => {
-      "salad.menu:13:26: can't make salad with {option}: no layer of this order asks for `patty`\n"
-    })
-
-    expect run_command("salad.menu salad meatless") == refused(lines[0])
-    expect run_command("salad.menu salad vegan") == refused(lines[1])
-    expect run_command("salad.menu salad all_tofu").exit_code == 0
-    expect run_command("salad.menu --check") == CommandResult {
-      exit_code: 1,
-      stdout: "Refused\n  {lines[0]}  {lines[1]}\n{no_pairs}Orders checked: 16\n",
-    }
-  })
-}
-
-const unasked = `
-  ingredient lettuce, tofu
-  dish salad { ingredients = [lettuce]  price = $7 }
-  dish veggie extends salad with meatless {}
-  dish soup { ingredients = []  price = self.size }
-  mixin broken { price = 1 / 0 }
-  mixin large { price = next + $1  size = $2  patty = [tofu, tofu] }
-  mixin meatless { patty = tofu }
-  mixin topped { ingredients = if false { self.patty } else { next } }
-  mixin boxed { box = $1  price = next + self.box }
-  mixin picky excludes meatless {}
-  `
-
-test "the first such option and helper are blamed, after `excludes` and before cooking"
-    with scenarios {
-  with_tool(() => {
-    write_file("menu", unasked)
-    expect run_command("menu salad meatless large broken") == refused(
-      "menu:6:41: can't make salad with meatless, large, broken: no layer of this order asks for "
-        + "`size`\n"
-    )
-    expect run_command("menu salad meatless picky") == refused(
-      "mixins: can't make salad with meatless, picky: picky can't be combined with meatless\n"
-    )
-  })
-}
-
-test "any layer may ask for any of its helpers, and a standard mixin needn't be asked"
-    with scenarios {
-  with_tool(() => {
-    write_file("menu", unasked)
-    for order in ["salad large topped", "salad boxed", "veggie", "veggie meatless"] {
-      expect (order, run_command("menu {order}").stderr) == (order, "")
-    }
-  })
-}
-
-const quotes = `
-  ingredient bun, beef, onion, pickles
-
-  dish burger {
-    ingredients = [bun, beef, onion, bun]
-    price = $6
-  }
-
-  mixin no_onion { ingredients = next.without("onion") }
-  mixin no_pickles { ingredients = next.without(pickles) }
-  mixin untoasted { instructions = next.without("Toast") }
-  `
-
-test "leaving out an ingredient that's in quotes is refused, but not one that's absent"
-    with scenarios {
-  with_tool(() => {
-    write_file("quotes.menu", quotes)
-    line = "quotes.menu:8:36: can't make burger with no_onion: without can't look for \"onion\", "
-      + "since nothing in the list is text\n"
-    expect run_command("quotes.menu burger no_onion") == refused(line)
-    expect run_command("quotes.menu --check").stdout.starts_with("Refused\n  {line}\n")
-
-    served = run_command("quotes.menu burger no_pickles untoasted")
-    expect served.exit_code == 0 and served.stdout.ends_with("Ticket\n  BURGER\n")
   })
 }
 

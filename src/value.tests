@@ -1,3 +1,6 @@
+import server/scenarios { run_command, write_file }
+import ./main { refused, with_tool }
+
 fn words(text: Str) -> Value { :text(Mention { text }) }
 fn food(name: Str) -> Value { :ingredient(Ingredient { name }) }
 fn foods(names: Str) -> Value { :list(names.words().map(name => food(name))) }
@@ -67,4 +70,31 @@ test "each value that's sought has to be of a kind that the list has, unless it'
 
   expect method.call([food("onion"), words("bun")], arguments) succeeds
   expect method.call([], arguments) succeeds
+}
+
+const quoted_ingredient = `
+  ingredient bun, beef, onion, pickles
+
+  dish burger {
+    ingredients = [bun, beef, onion, bun]
+    price = $6
+  }
+
+  mixin no_onion { ingredients = next.without("onion") }
+  mixin no_pickles { ingredients = next.without(pickles) }
+  mixin untoasted { instructions = next.without("Toast") }
+  `
+
+test "leaving out an ingredient that's in quotes is refused, but not one that's absent"
+    with scenarios {
+  with_tool(() => {
+    write_file("quotes.menu", quoted_ingredient)
+    line = "quotes.menu:8:36: can't make burger with no_onion: without can't look for \"onion\", "
+      + "since nothing in the list is text\n"
+    expect run_command("quotes.menu burger no_onion") == refused(line)
+    expect run_command("quotes.menu --check").stdout.starts_with("Refused\n  {line}\n")
+
+    served = run_command("quotes.menu burger no_pickles untoasted")
+    expect served.exit_code == 0 and served.stdout.ends_with("Ticket\n  BURGER\n")
+  })
 }
