@@ -1,5 +1,6 @@
 // Tests the command line, the sample orders and the exit codes. Other files use `with_tool` too.
 import server/scenarios { CommandResult, run_command, start_command, write_file }
+import ./report { big_order }
 
 const diner: [u8] = embed "../examples/diner.menu"
 
@@ -12,143 +13,6 @@ pub fn with_tool(scene: fn()) {
 }
 
 pub fn refused(stderr: Str) -> CommandResult { CommandResult { exit_code: 1, stderr } }
-
-const big_order = """
-  Order: burger with double, meatless, extra_cheesy
-  Layers: burger > heavy > double > meatless > extra_cheesy
-
-  Assembly
-    1  bottom bun    [burger]
-    2  veggie patty  [burger, meatless]
-    3  cheese        [extra_cheesy]
-    4  veggie patty  [double, meatless]
-    5  cheese        [extra_cheesy]
-    6  tomato        [burger]
-    7  onion         [burger]
-    8  pickles       [burger]
-    9  top bun       [burger]
-
-  Instructions
-    1  Use the meat-free grill         [meatless]
-    2  Toast the bun                   [burger]
-    3  Grill each veggie patty         [burger, meatless]
-    4  Hold it together with a skewer  [heavy]
-
-  Price
-     $6.50  [burger]
-    +$0.25  [heavy]
-    +$2.00  [double]
-    +$1.00  [meatless]
-    +$1.20  [extra_cheesy]
-    $10.95  total
-
-  Ticket
-    BURGER
-    SUB veggie patty, cheese, veggie patty, cheese FOR beef patty  [double, meatless, extra_cheesy]
-    SKIP: Grill each beef patty                                    [meatless]
-    STEP 1: Use the meat-free grill                                [meatless]
-    STEP 3: Grill each veggie patty                                [meatless]
-    STEP 4: Hold it together with a skewer                         [heavy]
-
-  """
-
-test "a double, meatless, extra cheesy burger is the same however it's tapped" with scenarios {
-  with_tool(() => {
-    for taps in [
-      "double meatless extra_cheesy",
-      "double extra_cheesy meatless",
-      "meatless double extra_cheesy",
-      "meatless extra_cheesy double",
-      "extra_cheesy double meatless",
-      "extra_cheesy meatless double meatless",
-    ] {
-      expect run_command("diner burger {taps}") == CommandResult { stdout: big_order }
-    }
-  })
-}
-
-const wrapped_order = """
-  Order: burger with double, meatless, lettuce_wrap
-  Layers: burger > heavy > double > meatless > lettuce_wrap
-
-  Assembly
-    1  lettuce leaf  [burger, lettuce_wrap]
-    2  veggie patty  [burger, meatless]
-    3  veggie patty  [double, meatless]
-    4  tomato        [burger]
-    5  onion         [burger]
-    6  pickles       [burger]
-    7  lettuce leaf  [burger, lettuce_wrap]
-
-  Instructions
-    1  Use the meat-free grill         [meatless]
-    2  Grill each veggie patty         [burger, meatless]
-    3  Hold it together with a skewer  [heavy]
-
-  Price
-     $6.50  [burger]
-    +$0.25  [heavy]
-    +$2.00  [double]
-    +$1.00  [meatless]
-     $9.75  total
-
-  Ticket
-    BURGER
-    SUB lettuce leaf FOR bottom bun         [lettuce_wrap]
-    SUB 2x veggie patty FOR beef patty      [double, meatless]
-    SUB lettuce leaf FOR top bun            [lettuce_wrap]
-    SKIP: Toast the bun                     [lettuce_wrap]
-    SKIP: Grill each beef patty             [meatless]
-    STEP 1: Use the meat-free grill         [meatless]
-    STEP 2: Grill each veggie patty         [meatless]
-    STEP 3: Hold it together with a skewer  [heavy]
-
-  """
-
-test "the buns and the patty each have their own line on the ticket" with scenarios {
-  with_tool(() => {
-    expect run_command("diner burger double meatless lettuce_wrap")
-      == CommandResult { stdout: wrapped_order }
-    report = run_command("diner burger lettuce_wrap no_onion extra_cheesy meatless").stdout
-    expect report.ends_with("""
-      Ticket
-        BURGER
-        SUB lettuce leaf FOR bottom bun          [lettuce_wrap]
-        SUB veggie patty, cheese FOR beef patty  [meatless, extra_cheesy]
-        NO onion                                 [no_onion]
-        SUB lettuce leaf FOR top bun             [lettuce_wrap]
-        SKIP: Toast the bun                      [lettuce_wrap]
-        SKIP: Grill each beef patty              [meatless]
-        STEP 1: Use the meat-free grill          [meatless]
-        STEP 2: Grill each veggie patty          [meatless]
-
-      """)
-  })
-}
-
-test "--calls shows that a layer inherited by two routes runs once" with scenarios {
-  with_tool(() => {
-    write_file(
-      "diamond",
-      `
-        dish toast { ingredients = []  price = self.base  base = $3 }
-        mixin boxed { price = next + $0.25 }
-        mixin left extends boxed { price = next + $1 }
-        mixin right extends boxed { price = next * 2 }
-        `,
-    )
-    expect run_command("--calls diamond toast right left").stdout.ends_with("""
-      Calls
-        toast.ingredients   = []
-        right.price         = $8.50
-          left.price        = $4.25
-            boxed.price     = $3.25
-              toast.price   = $3.00
-                toast.base  = $3.00
-
-      """)
-  })
-}
 
 test "with no order, each sample order is printed" with scenarios {
   with_tool(() => {
