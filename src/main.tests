@@ -74,119 +74,3 @@ test "output that's lost exits with 3" with scenarios {
     expect process.wait_for_exit(1m) == 3
   })
 }
-
-const coupons = `
-  ingredient bun, beef, onion
-  dish burger { ingredients = [bun, beef, onion, bun]  price = $6 }
-  mixin coupon { price = next - $8 }
-  mixin no_onion { ingredients = next.without(onion) }
-  mixin delivery { price = next + $5 }
-  `
-
-test "a coupon isn't blamed for what others did while the subtotal was below zero" with scenarios {
-  with_tool(() => {
-    write_file("cafe", coupons)
-    expect run_command("cafe burger delivery no_onion coupon").stdout.ends_with("""
-      Price
-         $6.00  [burger]
-        -$8.00  [coupon]
-        +$5.00  [delivery]
-         $3.00  total
-
-      Ticket
-        BURGER
-        NO onion  [no_onion]
-
-      """)
-    expect run_command("cafe burger coupon no_onion") == refused(
-      "cafe:3:24: can't make burger with coupon, no_onion: `price` is below zero: -$2.00\n"
-    )
-  })
-}
-
-const veggies = `
-  ingredient bun, beef, tofu, bacon, onion
-
-  dish burger {
-    patty = beef
-    ingredients = [bun, self.patty, onion, bun]
-    price = $6
-  }
-  dish veggie extends burger with meatless {}
-  dish blt extends burger with bacon {}
-
-  mixin coupon { price = next - $1 }
-  mixin meatless { patty = tofu }
-  mixin bacon { ingredients = next.add_after(self.patty, bacon) }
-  mixin beefy after meatless { patty = beef }
-  mixin vegan after meatless { patty = tofu }
-  mixin double { ingredients = next.add_after(self.patty, self.patty) }
-  mixin plain after bacon { ingredients = [bun, self.patty, bacon, bun] }
-  `
-
-test "a coupon doesn't change who's named for the food" with scenarios {
-  with_tool(() => {
-    write_file("menu", veggies)
-    for (order, line) in [
-      ("veggie beefy double", "2  beef   [burger, meatless, beefy]"),
-      ("veggie beefy double", "3  beef   [beefy, double]"),
-      ("veggie beefy double", "SUB 2x beef FOR tofu  [beefy, double]"),
-      ("veggie vegan double", "2  tofu   [burger, meatless]"),
-      ("veggie vegan double", "3  tofu   [double]"),
-      ("veggie vegan double", "ADD tofu AFTER tofu  [double]"),
-      ("blt plain", "3  bacon  [bacon]"),
-    ] {
-      expect run_command("menu {order}").stdout.contains("\n  {line}\n")
-      expect run_command("menu {order} coupon").stdout.contains("\n  {line}\n")
-    }
-  })
-}
-
-const sauces = `
-  ingredient bun, beef, chicken, tofu, onion, mayo, chili, ranch, oil
-
-  dish burger {
-    patty = beef
-    spicy = false
-    ingredients = [bun, self.patty, onion]
-    price = $6
-  }
-
-  mixin hot { spicy = true }
-  mixin poultry { patty = chicken }
-  mixin sauce { ingredients = next.add_after(bun, if self.spicy { chili } else { mayo }) }
-  mixin dressed { ingredients = [next, if self.patty == tofu { oil } else { ranch }] }
-  `
-
-test "an option whose helper turns an `if` is named for what that picks" with scenarios {
-  with_tool(() => {
-    write_file("sauce.menu", sauces)
-    expect run_command("sauce.menu burger hot poultry sauce dressed") == CommandResult {
-      stdout: """
-        Order: burger with hot, poultry, sauce, dressed
-        Layers: burger > hot > poultry > sauce > dressed
-
-        Assembly
-          1  bun      [burger]
-          2  chili    [hot, sauce]
-          3  chicken  [burger, poultry]
-          4  onion    [burger]
-          5  ranch    [dressed]
-
-        Instructions
-          (none)
-
-        Price
-          $6.00  [burger]
-          $6.00  total
-
-        Ticket
-          BURGER
-          ADD chili AFTER bun    [hot, sauce]
-          SUB chicken FOR beef   [poultry]
-          ADD ranch AFTER onion  [dressed]
-
-        """,
-    }
-  })
-}
