@@ -374,3 +374,37 @@ test "--check tries an option with what it's for, and doesn't slide it past that
     }
   })
 }
+
+test "--check lists a refused option again for one that inherits it" with scenarios {
+  with_tool(() => {
+    write_file(
+      "soup.menu",
+      `
+        ingredient broth, bread
+
+        dish soup with bread { ingredients = [broth]  price = $1 }
+
+        mixin bread { ingredients = [next, bread]  price = next + $1 }
+        mixin coupon after bread { price = next - $3 }
+        mixin member extends coupon {}
+        `,
+    )
+    expect run_command("soup.menu --check") == CommandResult {
+      exit_code: 1,
+      stdout: """
+        Refused
+          soup.menu:6:36: can't make soup with coupon: `price` is below zero: -$1.00
+          soup.menu:6:36: can't make soup with member: `price` is below zero: -$1.00
+
+        Unranked
+          (none)
+
+        Sequence only
+          (none)
+
+        Orders checked: 8
+
+        """,
+    }
+  })
+}

@@ -310,3 +310,127 @@ test "an option whose helper turns an `if` is named for what that picks" with sc
     }
   })
 }
+
+test "an option that has to wait for a later one is named together with it" with scenarios {
+  with_tool(() => {
+    write_file(
+      "melt.menu",
+      `
+        ingredient bun, beef, tofu, cheese
+
+        dish burger { patty = beef  ingredients = [bun, self.patty, bun]  price = $6 }
+
+        mixin melt { ingredients = next.add_after(tofu, cheese)  price = next + $1 }
+        mixin meatless { patty = tofu  price = next + $0.50 }
+        `,
+    )
+    expect run_command("melt.menu burger meatless melt") == CommandResult {
+      stdout: """
+        Order: burger with melt, meatless
+        Layers: burger > melt > meatless
+
+        Assembly
+          1  bun     [burger]
+          2  tofu    [burger, melt, meatless]
+          3  cheese  [melt, meatless]
+          4  bun     [burger]
+
+        Instructions
+          (none)
+
+        Price
+           $6.00  [burger]
+          +$1.50  [melt, meatless]
+           $7.50  total
+
+        Ticket
+          BURGER
+          SUB tofu, cheese FOR beef  [melt, meatless]
+
+        """,
+    }
+  })
+}
+
+test "of two options that would each turn an `if`, the first is named" with scenarios {
+  with_tool(() => {
+    write_file(
+      "sauce.menu",
+      `
+        ingredient bun, beef, mayo, chili, lime
+
+        dish burger { spicy = false  ingredients = [bun, beef]  price = $6 }
+
+        mixin hot { spicy = true }
+        mixin hotter { spicy = true }
+        mixin sauce { ingredients = if self.spicy { [chili, next, lime] } else { [mayo, next, lime] } }
+        `,
+    )
+    expect run_command("sauce.menu burger sauce hotter hot") == CommandResult {
+      stdout: """
+        Order: burger with hot, hotter, sauce
+        Layers: burger > hot > hotter > sauce
+
+        Assembly
+          1  chili  [hot, sauce]
+          2  bun    [burger]
+          3  beef   [burger]
+          4  lime   [sauce]
+
+        Instructions
+          (none)
+
+        Price
+          $6.00  [burger]
+          $6.00  total
+
+        Ticket
+          BURGER
+          ADD chili FIRST      [hot, sauce]
+          ADD lime AFTER beef  [sauce]
+
+        """,
+    }
+  })
+}
+
+test "an option isn't named for the ingredients that it only lists again" with scenarios {
+  with_tool(() => {
+    write_file(
+      "wrap.menu",
+      `
+        ingredient bun, lettuce, beef, tofu, onion
+
+        dish burger { patty = beef  ingredients = [bun, self.patty, onion, bun]  price = $6 }
+
+        mixin meatless { patty = tofu }
+        mixin wrap { ingredients = [lettuce, self.patty, onion, lettuce] }
+        `,
+    )
+    expect run_command("wrap.menu burger wrap meatless") == CommandResult {
+      stdout: """
+        Order: burger with meatless, wrap
+        Layers: burger > meatless > wrap
+
+        Assembly
+          1  lettuce  [burger, wrap]
+          2  tofu     [burger, meatless]
+          3  onion    [burger]
+          4  lettuce  [burger, wrap]
+
+        Instructions
+          (none)
+
+        Price
+          $6.00  [burger]
+          $6.00  total
+
+        Ticket
+          BURGER
+          SUB lettuce FOR EACH bun  [wrap]
+          SUB tofu FOR beef         [meatless]
+
+        """,
+    }
+  })
+}

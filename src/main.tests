@@ -74,3 +74,87 @@ test "output that's lost exits with 3" with scenarios {
     expect process.wait_for_exit(1m) == 3
   })
 }
+
+test "the served samples are parted by one rule, with a refused one between them" with scenarios {
+  with_tool(() => {
+    write_file(
+      "samples.menu",
+      `
+        ingredient bun, beef
+
+        dish burger { ingredients = [bun, beef, bun]  price = $6.25 }
+
+        mixin half_price { price = next / 2 }
+        mixin open_face excludes half_price { ingredients = [bun, beef] }
+
+        order burger with half_price
+        order burger with half_price, open_face
+        order burger with open_face
+        `,
+    )
+    expect run_command("samples.menu") == CommandResult {
+      exit_code: 1,
+      stdout: """
+        Order: burger with half_price
+        Layers: burger > half_price
+
+        Assembly
+          1  bun   [burger]
+          2  beef  [burger]
+          3  bun   [burger]
+
+        Instructions
+          (none)
+
+        Price
+           $6.25  [burger]
+          -$3.12  [half_price]
+           $3.13  total
+
+        Ticket
+          BURGER
+
+        ------------------------------------------------------------
+
+        Order: burger with open_face
+        Layers: burger > open_face
+
+        Assembly
+          1  bun   [burger]
+          2  beef  [burger]
+
+        Instructions
+          (none)
+
+        Price
+          $6.25  [burger]
+          $6.25  total
+
+        Ticket
+          BURGER
+          NO bun #2  [open_face]
+
+        """,
+      stderr: "samples.menu:9:7: can't make burger with half_price, open_face: "
+        + "open_face can't be combined with half_price\n",
+    }
+  })
+}
+
+test "of several mistakes in a menu, the first unknown name is reported" with scenarios {
+  with_tool(() => {
+    write_file(
+      "typos.menu",
+      `
+        ingredient bun, beef, onion
+
+        dish burger {
+          ingredients = [bun, for x in [beff] { [x, x] }, onoin]
+          prise = $6
+        }
+        `,
+    )
+    expect run_command("typos.menu burger")
+      == refused("typos.menu:4:33: no ingredient or group is named `beff`\n")
+  })
+}

@@ -104,3 +104,22 @@ test "any layer may ask for any of its helpers, and a standard mixin needn't be 
     }
   })
 }
+
+test "`for` comes before a helper that nothing asks for" with scenarios {
+  with_tool(() => {
+    write_file(
+      "reasons.menu",
+      `
+        ingredient lettuce, beef, tofu, bacon, tomato
+
+        dish burger { patty = beef  ingredients = [self.patty, tomato]  price = $6 }
+        dish salad { ingredients = [lettuce]  price = $7 }
+
+        mixin meatless { patty = tofu }
+        mixin bacon for burger { ingredients = next.add_before(tomato, bacon) }
+        `,
+    )
+    expect run_command("reasons.menu salad meatless bacon")
+      == refused("mixins: can't make salad with meatless, bacon: bacon is for burger, not salad\n")
+  })
+}

@@ -158,3 +158,53 @@ test "a damaged menu is served or refused, and never crashes" (target: u16, sour
     _ = for_order(menu, order, shows_calls: true) catch _ { continue }
   }
 }
+
+test "--calls lists the calls for the ingredients and for the price of a diamond" with scenarios {
+  with_tool(() => {
+    write_file(
+      "diamond.menu",
+      `
+        ingredient bread, box
+
+        dish toast { ingredients = [bread]  price = $3 }
+
+        mixin boxed { ingredients = [box, next]  price = next + $0.25 }
+        mixin to_go extends boxed { price = next + $1 }
+        mixin gift extends boxed { price = next * 2 }
+        `,
+    )
+    expect run_command("diamond.menu toast gift to_go --calls") == CommandResult {
+      stdout: """
+        Order: toast with to_go, gift
+        Layers: toast > boxed > to_go > gift
+
+        Assembly
+          1  box    [boxed]
+          2  bread  [toast]
+
+        Instructions
+          (none)
+
+        Price
+           $3.00  [toast]
+          +$0.25  [boxed]
+          +$1.00  [to_go]
+          +$4.25  [gift]
+           $8.50  total
+
+        Ticket
+          TOAST
+          ADD box FIRST  [boxed]
+
+        Calls
+          boxed.ingredients    = [box, bread]
+            toast.ingredients  = [bread]
+          gift.price           = $8.50
+            to_go.price        = $4.25
+              boxed.price      = $3.25
+                toast.price    = $3.00
+
+        """,
+    }
+  })
+}
