@@ -32,30 +32,44 @@ pub fn align_ingredients(before: [Ingredient], after: [Ingredient]) -> Alignment
   align_mentions(mentions_of(before), mentions_of(after))
 }
 
-// Items that were called for in the same place are matched first, so that a new one isn't taken for
-// an old one like it. Those between them are matched by name.
+// Items that were called for in the same place are matched first.
 pub fn align_mentions(before: [Mention], after: [Mention]) -> Alignment {
   claim result.became.size == before.size
   claim result.first + result.became.flat_map(piece => piece) == texts_of(after)
 
-  (old_names, new_names) = (texts_of(before), texts_of(after))
+  align_by(texts_of(before), texts_of(after), before, after)
+}
+
+// Items that have the same key are matched first, so that a new one isn't taken for an old one like
+// it. Those between them are matched by their text.
+pub fn align_by<K: Key + Copy>(
+  before: [Text],
+  after: [Text],
+  old_keys: [K],
+  new_keys: [K],
+) -> Alignment {
+  require old_keys.size == before.size and new_keys.size == after.size
+
+  claim result.became.size == before.size
+  claim result.first + result.became.flat_map(piece => piece) == after
+
   var cuts = List<Size>(), start: Size = 0
-  for (old_position, new_position) in kept_pairs(before, after) {
-    gap = choose_cuts(old_names[cuts.size..old_position], new_names[start..new_position])
+  for (old_position, new_position) in kept_pairs(old_keys, new_keys) {
+    gap = choose_cuts(before[cuts.size..old_position], after[start..new_position])
     for at in gap { cuts.push(start + at) }
     cuts.push(new_position)
     start = new_position + 1
   }
 
-  for at in choose_cuts(old_names[cuts.size..], new_names[start..]) { cuts.push(start + at) }
-  cut(new_names, cuts)
+  for at in choose_cuts(before[cuts.size..], after[start..]) { cuts.push(start + at) }
+  cut(after, cuts)
 }
 
 // Past this many changes, `diff.items` may overlook an item that has copies.
 const max_exact_changes = 500
 
 // Returns the old and the new position of each item that's kept.
-fn kept_pairs(before: [Mention], after: [Mention]) -> List<(Size, Size)> {
+fn kept_pairs<K: Key + Copy>(before: [K], after: [K]) -> List<(Size, Size)> {
   changes = diff.items(before, after)
   pairs = changes.filter_map(change => if change is :same(from, to) { (from, to) } else { none })
   if changes.size - pairs.size <= max_exact_changes { return pairs }
@@ -63,7 +77,7 @@ fn kept_pairs(before: [Mention], after: [Mention]) -> List<(Size, Size)> {
 }
 
 // Pairs up every old item that's still there, or returns none if their sequence has changed.
-fn unmoved_pairs(before: [Mention], after: [Mention]) -> List<(Size, Size)>? {
+fn unmoved_pairs<K: Key + Copy>(before: [K], after: [K]) -> List<(Size, Size)>? {
   remaining = Set.of(after)
   var pairs = List<(Size, Size)>(), start: Size = 0
   for old_position, item in before {

@@ -1,11 +1,11 @@
 // Runs the methods of one stack of layers.
 part turning
 
-import ./alignment { align_mentions }
+import ./alignment { Alignment, align_by }
 import ./expression { Expression, Link }
 import ./menu { Menu }
 import ./mistake { Mistake }
-import ./value { Ingredient, Mention, Misuse, Money, Value, show_money, texts_of }
+import ./value { Ingredient, Mention, Misuse, Money, Value, show_money }
 
 // What a stack makes. Ingredients are in the order that they're assembled.
 pub data Plate {

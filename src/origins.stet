@@ -1,7 +1,7 @@
 // Follows each served ingredient back through the methods that ran, to the options that put it in.
 // Cooking a layer at a time misses some of those: an option that adds cheese to tofu does nothing
 // until a later one says `patty = tofu`.
-import ./alignment { align_ingredients }
+import ./alignment { Alignment, align_by, align_ingredients }
 import ./interpreter { Call, Omission, Plate }
 import ./menu { Menu }
 import ./value { Ingredient, Source, names_of }
@@ -26,8 +26,7 @@ pub fn find(menu: Menu, standard: [Size], stack: [Size], served: Plate) -> List<
 
     is_option = options.has(call.layer)
     is_kept = if last_returned.put(call.method, position) is some(next) {
-      (before, after) = numbered_alike(calls[next].answer().ingredients(), answer, next)
-      inherit(edit found, before, origins[next], after)
+      inherit(edit found, answer, next, calls[next].answer().ingredients(), origins[next])
     } else if is_option {
       listed_again(menu, stack, options, call, turners[position])
     } else {
@@ -47,13 +46,15 @@ pub fn find(menu: Menu, standard: [Size], stack: [Size], served: Plate) -> List<
 }
 
 // Gives each item the origin of the one whose place it took, and returns whether it's that one.
+// The call `next` answered `before`, whose origins are `earlier`.
 fn inherit(
   edit found: List<Origin>,
+  answer: [Ingredient],
+  next: Size,
   before: [Ingredient],
   earlier: [Origin],
-  answer: [Ingredient],
 ) -> List<Bool> {
-  alignment = align_ingredients(before, answer)
+  alignment = align_with_next(before, answer, next)
   var is_kept = List.filled(answer.size, false), start = alignment.first.size
   for nth, piece in alignment.became {
     if piece.is_empty() { continue }
@@ -97,24 +98,20 @@ fn hidden_by(menu: Menu, stack: [Size], options: [Size], call: Call) -> List<Ing
   answer.ingredients()
 }
 
-// Copies of an item were called for in one place, so that can't tell them apart. This numbers the
-// items of `next`'s answer instead, and gives the same number to the first that's taken from each.
-fn numbered_alike(
-  take before: List<Ingredient>,
-  take after: List<Ingredient>,
-  next: Size,
-) -> (List<Ingredient>, List<Ingredient>) {
-  for nth in 0..before.size { before[nth].at = nth }
+// Copies of an item were called for in one place, so that can't tell them apart. Here each item of
+// `next`'s answer is matched with the first that was taken from it.
+fn align_with_next(before: [Ingredient], answer: [Ingredient], next: Size) -> Alignment {
+  positions: List<Size?> = List.filled_by(before.size, nth => nth)
+  var taken_from: List<Size?> = List.filled(answer.size, none)
   var is_taken = List.filled(before.size, false)
-  for edit item in after {
-    item.at = none
+  for nth, item in answer {
     if item.taken_from is some(source) and source.call == next and not is_taken[source.nth] {
       is_taken[source.nth] = true
-      item.at = source.nth
+      taken_from[nth] = source.nth
     }
   }
 
-  (before, after)
+  align_by(names_of(before), names_of(answer), positions, taken_from)
 }
 
 fn merged(a: [Size], b: [Size]) -> Origin { Set.of(a + b).keys() }

@@ -74,7 +74,7 @@ fn Cookings.picked(edit self, call: Call, without: [Size]) -> List<Bool> {
     panic("the method has run this way before")
   }
 
-  answer.ingredients().map(is_marked)
+  answer.ingredients().map(ingredient => ingredient.is_picked)
 }
 
 // Where an expression is, in both cookings.
@@ -107,8 +107,8 @@ fn Scope.other_value(self, expression: Expression, edit other: Machine) -> Value
   other.evaluate(expression, edit frame) catch _ { return none }
 }
 
-// Returns an expression's real value. An ingredient is marked, by taking off its `at`, if it was
-// picked by an `if` that goes another way, or can't be answered, in the other cooking.
+// Returns an expression's real value. An ingredient is marked with `is_picked` if it came from an
+// `if` that goes another way, or can't be answered, in the other cooking.
 fn rerun(expression: Expression, scope: Scope, edit real: Machine, edit other: Machine) -> Value {
   match expression.form {
     :list(parts) => :list(parts.flat_map(part => rerun(part, scope, edit real, edit other).items()))
@@ -152,14 +152,12 @@ fn rerun(expression: Expression, scope: Scope, edit real: Machine, edit other: M
   }
 }
 
-fn is_marked(ingredient: Ingredient) -> Bool { ingredient.at is none }
-
 // Marks each ingredient of the branch that was taken, unless the other would give it anyway.
 fn marked(taken: Value, untaken: Value) -> Value {
   var items = taken.items()
-  before = mentions(untaken.items().filter(item => not item.ingredients().any(is_marked)))
-  for nth, source in align_mentions(before, mentions(items)).kept(texts_of(before)) {
-    if source is none and edit items[nth] is :ingredient(ingredient) { ingredient.at = none }
+  anyway = untaken.items().filter(item => not (item is :ingredient(one) and one.is_picked))
+  for nth, source in align_values(anyway, items).kept(anyway.map(item => item.source())) {
+    if source is none and edit items[nth] is :ingredient(ingredient) { ingredient.is_picked = true }
   }
 
   if taken is :list(_) { :list(items) } else { items[0] }
@@ -169,7 +167,7 @@ fn marked(taken: Value, untaken: Value) -> Value {
 // `meatless` doesn't turn `if item == self.patty`, since it changes both sides.
 fn counterparts(items: [Value], other_list: Value?) -> List<Value> {
   others = other_list.map(list => list.items()) else []
-  alignment = align_mentions(mentions(items), mentions(others))
+  alignment = align_values(items, others)
   var found = List<Value>(), start = alignment.first.size
   for nth, piece in alignment.became {
     found.push(if piece.is_empty() { items[nth] } else { others[start] })
@@ -179,11 +177,18 @@ fn counterparts(items: [Value], other_list: Value?) -> List<Value> {
   found
 }
 
-// Only the first copy of an ingredient has its `at`, so that the later ones count as new.
-fn mentions(items: [Value]) -> List<Mention> {
+// Ingredients that were called for in the same place are matched first.
+fn align_values(before: [Value], after: [Value]) -> Alignment {
+  (old_texts, new_texts) = (before.map(item => item.source()), after.map(item => item.source()))
+  align_by(old_texts, new_texts, keys_of(before, old_texts), keys_of(after, new_texts))
+}
+
+// The later copies of an ingredient count as new, and so does one that's picked, so their keys
+// leave out where they were called for.
+fn keys_of(items: [Value], texts: [Text]) -> List<(Str, Size?)> {
   var seen = Set<Ingredient>()
-  items.map(item => Mention {
-    text: item.source(),
-    at: if item is :ingredient(ingredient) and seen.add(ingredient) { ingredient.at } else { none },
+  List.filled_by(items.size, nth => match items[nth] {
+    :ingredient(one) if not one.is_picked and seen.add(one) => (texts[nth][..], one.at)
+    else => (texts[nth][..], none)
   })
 }

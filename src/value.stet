@@ -16,9 +16,14 @@ pub data Mention { text: Text, at: Size? = none }
 
 pub fn texts_of(mentions: [Mention]) -> List<Text> { mentions.map(mention => mention.text) }
 
-// A menu's methods can't see any `at` or `taken_from`, so they compare values by `equals` and not
-// by `==`.
-pub data Ingredient { name: Text, at: Size? = none, taken_from: Source? = none }
+// A menu's methods can't see any `at`, `taken_from` or `is_picked`, so they compare values by
+// `equals` and not by `==`.
+pub data Ingredient {
+  name: Text,
+  at: Size? = none,
+  taken_from: Source? = none,
+  is_picked: Bool = false,  // by a turned `if`, in a method that turning.stet is running again
+}
 
 // The nth ingredient in the answer to one of a cooking's calls.
 pub data Source { call: Size, nth: Size }
