@@ -1,6 +1,6 @@
 // Matches up two versions of a list.
 import diff
-import ./value { Ingredient, Mention, mentions_of, names_of, texts_of }
+import ./value { Mention, texts_of }
 
 // The new list, cut into what comes before all of the old items, and what each of them became.
 // An item that's unchanged became just itself, and one that's gone became nothing.
@@ -25,19 +25,17 @@ pub fn align(before: [Text], after: [Text]) -> Alignment {
   cut(after, choose_cuts(before, after))
 }
 
-pub fn align_ingredients(before: [Ingredient], after: [Ingredient]) -> Alignment {
-  claim result.became.size == before.size
-  claim result.first + result.became.flat_map(piece => piece) == names_of(after)
-
-  align_mentions(mentions_of(before), mentions_of(after))
-}
-
 // Items that were called for in the same place are matched first.
 pub fn align_mentions(before: [Mention], after: [Mention]) -> Alignment {
   claim result.became.size == before.size
   claim result.first + result.became.flat_map(piece => piece) == texts_of(after)
 
-  align_by(texts_of(before), texts_of(after), before, after)
+  align_by(
+    texts_of(before),
+    texts_of(after),
+    before.map(item => item.as_called_for()),
+    after.map(item => item.as_called_for()),
+  )
 }
 
 // Items that have the same key are matched first, so that a new one isn't taken for an old one like

@@ -1,13 +1,13 @@
 // Traces an order through its layers. The dish is cooked again as each layer is put on, and
 // whatever is different is that layer's doing, even if it only overrode a method that a lower
 // layer calls.
-import ./alignment { align_ingredients, align_mentions }
+import ./alignment { align_mentions }
 import ./interpreter { Plate, cook }
 import ./menu { Menu }
 import ./mistake { Mistake }
 import ./origins { Origin }
 import ./stacking { Selection }
-import ./value { Mention, Money, mentions_of, names_of }
+import ./value { Mention, Money, texts_of }
 
 // The dish just after these layers were put on. There are several if the dish couldn't be made
 // without them all, as when a base leaves a method for others to define.
@@ -31,9 +31,9 @@ pub data Charge { cents: i128, layers: List<Size> }
 // The two lists on a plate.
 pub type Listing = ingredients | instructions
 
-pub fn Listing.of(self, plate: Plate) -> List<Mention> {
+pub fn Listing.of(self, plate: Plate) -> [Mention] {
   match self {
-    :ingredients => mentions_of(plate.ingredients)
+    :ingredients => plate.ingredients
     :instructions => plate.instructions
   }
 }
@@ -136,7 +136,7 @@ pub fn History.served(self) -> read Plate { @stages[@stages.size - 1].plate }
 // Returns each item that's served, with the layer that added it and any that swapped it since. An
 // ingredient also has the options that put it in without its showing at their own stage.
 pub fn History.trace(self, listing: Listing) -> List<Traced> {
-  var lines = List<Traced>(), before = List<Mention>()
+  var lines = List<Traced>(), before: [Mention] = []
   for stage in @stages {
     after = listing.of(stage.plate)
     alignment = align_mentions(before, after)
@@ -199,11 +199,11 @@ pub fn Fate.layers(self) -> List<Size> { @removed_by + @items.flat_map(item => i
 // what different options did to neighbors.
 pub fn History.fates(self) -> (List<Traced>, List<Fate>) {
   var first = List<Traced>()
-  standard = names_of(@standard().ingredients)
+  standard = texts_of(@standard().ingredients)
   var fates = standard.map(text => Fate { items: [Traced { text, layers: [] }] })
   for at in @standard_stage + 1..@stages.size {
     stage = @stages[at]
-    alignment = align_ingredients(@stages[at - 1].plate.ingredients, stage.plate.ingredients)
+    alignment = align_mentions(@stages[at - 1].plate.ingredients, stage.plate.ingredients)
     var position = first.size
     first = stage.added(alignment.first) + stage.rewritten(first, alignment.became[..position])
     for edit fate in fates {

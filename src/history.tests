@@ -30,8 +30,8 @@ fn billed(order: Str) -> List<Text> {
 
 test "an option goes beneath a mixin that the dish comes with, if the menu says so" {
   history = history_of(load(source), "cheeseburger double")
-  expect names_of(history.standard().ingredients) == ["bun", "beef", "cheese"]
-  expect names_of(history.served().ingredients) == ["bun", "beef", "cheese", "beef", "cheese"]
+  expect texts_of(history.standard().ingredients) == ["bun", "beef", "cheese"]
+  expect texts_of(history.served().ingredients) == ["bun", "beef", "cheese", "beef", "cheese"]
   expect billed("cheeseburger double") == ["5.00 sandwich burger", "0.50 cheesy", "2.50 double"]
 }
 

@@ -5,11 +5,11 @@ import ./alignment { Alignment, align_by }
 import ./expression { Expression, Link }
 import ./menu { Menu }
 import ./mistake { Mistake }
-import ./value { Ingredient, Mention, Misuse, Money, Value, show_money }
+import ./value { Mention, Misuse, Money, Value, show_money }
 
 // What a stack makes. Ingredients are in the order that they're assembled.
 pub data Plate {
-  ingredients: List<Ingredient>,
+  ingredients: List<Mention>,
   instructions: List<Mention>,
   price: Money,
   calls: List<Call>,  // in the order that they began

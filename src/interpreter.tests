@@ -1,5 +1,5 @@
 import ./menu { load }
-import ./value { ListMethod, Operator, names_of, texts_of }
+import ./value { ListMethod, Operator, texts_of }
 
 // Cooks all of a menu's layers, on top of a plain burger.
 fn cook_all(layers: Str) -> Plate {
@@ -26,7 +26,7 @@ test "next calls the nearest layer beneath that has the method" {
 }
 
 test "self calls the topmost layer, even from the bottom one" {
-  expect names_of(cook_all(`mixin meatless { patty = tofu }`).ingredients) == ["bun", "tofu"]
+  expect texts_of(cook_all(`mixin meatless { patty = tofu }`).ingredients) == ["bun", "tofu"]
 }
 
 test "instructions start empty" {
@@ -43,7 +43,7 @@ test "loops and choices splice their lists" {
       }
     }
     `)
-  expect names_of(plate.ingredients) == ["beef", "beef", "cheese", "cheese"]
+  expect texts_of(plate.ingredients) == ["beef", "beef", "cheese", "cheese"]
 }
 
 test "an ingredient equals itself, wherever each was called for" {

@@ -5,7 +5,7 @@ import ./lint
 import ./mistake { Mistake }
 import ./ordering
 import ./reader { Name }
-import ./value { Ingredient, Value }
+import ./value { Mention, Value }
 
 // Everywhere else, a layer is known by its position in `layers`, where 0 applies first.
 pub data Menu {
@@ -104,7 +104,7 @@ pub fn Layer.helpers(self) -> List<Text> {
 fn define_foods(written: Declarations) -> Map<Text, Value> {
   var foods = Map<Text, Value>()
   for name in written.ingredients {
-    define(edit foods, name, :ingredient(Ingredient { name: name.text }))
+    define(edit foods, name, :ingredient(Mention { text: name.text }))
   }
 
   for group in written.groups {

@@ -1,10 +1,10 @@
 // Follows each served ingredient back through the methods that ran, to the options that put it in.
 // Cooking a layer at a time misses some of those: an option that adds cheese to tofu does nothing
 // until a later one says `patty = tofu`.
-import ./alignment { Alignment, align_by, align_ingredients }
+import ./alignment { Alignment, align_by, align_mentions }
 import ./interpreter { Call, Omission, Plate }
 import ./menu { Menu }
-import ./value { Ingredient, Source, names_of }
+import ./value { Mention, Source, texts_of }
 
 // The options that added one ingredient, or swapped it in.
 pub type Origin = List<Size>
@@ -49,16 +49,16 @@ pub fn find(menu: Menu, standard: [Size], stack: [Size], served: Plate) -> List<
 // The call `next` answered `before`, whose origins are `earlier`.
 fn inherit(
   edit found: List<Origin>,
-  answer: [Ingredient],
+  answer: [Mention],
   next: Size,
-  before: [Ingredient],
+  before: [Mention],
   earlier: [Origin],
 ) -> List<Bool> {
   alignment = align_with_next(before, answer, next)
   var is_kept = List.filled(answer.size, false), start = alignment.first.size
   for nth, piece in alignment.became {
     if piece.is_empty() { continue }
-    is_kept[start] = piece[0] == before[nth].name
+    is_kept[start] = piece[0] == before[nth].text
     if found[start] != earlier[nth] { found[start] = merged(found[start], earlier[nth]) }
     start += piece.size
   }
@@ -77,21 +77,21 @@ fn listed_again(
 ) -> List<Bool> {
   answer = call.answer().ingredients()
   hidden = hidden_by(menu, stack, options, call)
-  var is_kept = align_ingredients(hidden, answer).kept(names_of(hidden)).map(at => at is not none)
+  var is_kept = align_mentions(hidden, answer).kept(texts_of(hidden)).map(at => at is not none)
   if turners.all(named => named.is_empty()) { return is_kept }
 
   // A helper that turned this option's `if` may have turned one of the dish's too.
   without_others = stack.filter(layer => layer == call.layer or not options.has(layer))
-  usual = names_of(hidden_by(menu, without_others, options, call))
+  usual = texts_of(hidden_by(menu, without_others, options, call))
   for nth, item in answer {
-    if not turners[nth].is_empty() and not usual.has(item.name) { is_kept[nth] = false }
+    if not turners[nth].is_empty() and not usual.has(item.text) { is_kept[nth] = false }
   }
 
   is_kept
 }
 
 // Returns what the standard layers beneath a call would have answered in its place.
-fn hidden_by(menu: Menu, stack: [Size], options: [Size], call: Call) -> List<Ingredient> {
+fn hidden_by(menu: Menu, stack: [Size], options: [Size], call: Call) -> List<Mention> {
   height = stack.find(call.layer) else panic("only the stack's layers are called")
   omitted = Omission { layers: copy options, methods: [call.method] }
   answer = interpreter.answer_beneath(menu, stack, omitted, height, call.method) else return []
@@ -100,7 +100,7 @@ fn hidden_by(menu: Menu, stack: [Size], options: [Size], call: Call) -> List<Ing
 
 // Copies of an item were called for in one place, so that can't tell them apart. Here each item of
 // `next`'s answer is matched with the first that was taken from it.
-fn align_with_next(before: [Ingredient], answer: [Ingredient], next: Size) -> Alignment {
+fn align_with_next(before: [Mention], answer: [Mention], next: Size) -> Alignment {
   positions: List<Size?> = List.filled_by(before.size, nth => nth)
   var taken_from: List<Size?> = List.filled(answer.size, none)
   var is_taken = List.filled(before.size, false)
@@ -111,7 +111,7 @@ fn align_with_next(before: [Ingredient], answer: [Ingredient], next: Size) -> Al
     }
   }
 
-  align_by(names_of(before), names_of(answer), positions, taken_from)
+  align_by(texts_of(before), texts_of(answer), positions, taken_from)
 }
 
 fn merged(a: [Size], b: [Size]) -> Origin { Set.of(a + b).keys() }
@@ -134,18 +134,18 @@ fn in_order_of_return(calls: [Call]) -> List<Size> {
 
 // Leaves origins on just the items that the ticket asks for. It may take an option's item for a
 // standard one of the same kind, and ask for that one instead, so those get that item's origin.
-pub fn of_changed(served: [Ingredient], found: [Origin], is_changed: [Bool]) -> List<Origin> {
+pub fn of_changed(served: [Mention], found: [Origin], is_changed: [Bool]) -> List<Origin> {
   var mistaken = Map<Text, Origin>()
   for at, item in served {
     if is_changed[at] { continue }
-    for option in found[at] { mistaken.get_or_insert(item.name, []).push_unique(option) }
+    for option in found[at] { mistaken.get_or_insert(item.text, []).push_unique(option) }
   }
 
   var credits = List.filled(served.size, List<Size>())
   for at, item in served {
     if not is_changed[at] { continue }
     credits[at] = found[at]
-    if mistaken.get(item.name) is some(options) { credits[at].extend(options) }
+    if mistaken.get(item.text) is some(options) { credits[at].extend(options) }
   }
 
   credits

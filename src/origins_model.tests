@@ -89,7 +89,7 @@ fn check_origins(options: [Option]) {
   plate = interpreter.cook(menu, stack)
   found = origins.find(menu, [0], stack, plate)
   served = List.filled_by(found.size, at => Item {
-    food: food_named(plate.ingredients[at].name),
+    food: food_named(plate.ingredients[at].text),
     options: menu.names(found[at]),
   })
 

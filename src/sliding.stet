@@ -2,7 +2,7 @@
 import ./interpreter { cook }
 import ./menu { Menu }
 import ./ranking { Ranking, is_ranked }
-import ./value { Money, names_of, texts_of }
+import ./value { Money, texts_of }
 
 // What a customer gets, with nothing of how it was cooked.
 pub data Serving { price: Money, ingredients: List<Text>, steps: List<Text> }
@@ -115,7 +115,7 @@ fn serve(menu: Menu, standard: [Size], layers: [Size]) -> Serving? {
   claim if result is some(serving) {
     cook(menu, layers) returns plate
       and serving.price == plate.price
-      and serving.ingredients == plate.ingredients.map(item => item.name)
+      and serving.ingredients == plate.ingredients.map(item => item.text)
       and serving.steps == plate.instructions.map(step => step.text)
   }
 
@@ -128,7 +128,7 @@ fn serve(menu: Menu, standard: [Size], layers: [Size]) -> Serving? {
   plate = cook(menu, layers) catch _ { return none }
   Serving {
     price: plate.price,
-    ingredients: names_of(plate.ingredients),
+    ingredients: texts_of(plate.ingredients),
     steps: texts_of(plate.instructions),
   }
 }

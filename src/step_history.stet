@@ -33,7 +33,11 @@ fn StepHistory.put_on(edit self, stage: Stage, before: [Mention]) {
   // A step that one stage takes out and puts in has moved. If it took out several like it, that's
   // the one that was called for in the same place, or else a standard one, or else any.
   var sources = copy kept
-  pair_up(edit sources, before, after)
+  pair_up(
+    edit sources,
+    before.map(step => step.as_called_for()),
+    after.map(step => step.as_called_for()),
+  )
   pair_up(
     edit sources,
     @served.map(step => (Text(step.words), step.standard is not none)),

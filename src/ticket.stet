@@ -6,7 +6,7 @@ import ./stacking { Selection, stack }
 import ./history { History, Traced, in_layer_order, record }
 import ./step_history { StepHistory, repeats }
 import ./steps
-import ./value { names_of, texts_of }
+import ./value { texts_of }
 
 pub fn lines(history: History) -> List<Traced> { ingredient_lines(history) + step_lines(history) }
 
@@ -23,9 +23,9 @@ pub proof fn ticket_makes_the_order(menu: Menu, selection: Selection) {
 
 // These lines are the words for changes that turn one plate's ingredients into the other's.
 spec fn leads(written: [Traced], from: Plate, to: Plate) -> Bool {
-  standard = from.ingredients.map(item => item.name)
+  standard = from.ingredients.map(item => item.text)
   any needed: Changes {
-    changes.applied(needed, standard) == to.ingredients.map(item => item.name)
+    changes.applied(needed, standard) == to.ingredients.map(item => item.text)
       and changes.agree(needed, standard)
       and spells(written, needed, standard)
   }
@@ -41,11 +41,11 @@ spec fn spells(written: [Traced], needed: Changes, standard: [Text]) -> Bool {
 
 fn ingredient_lines(history: History) -> List<Traced> {
   claim leads(result, from: history.standard(), to: history.served())
-  claim if names_of(history.served().ingredients) == names_of(history.standard().ingredients) {
+  claim if texts_of(history.served().ingredients) == texts_of(history.standard().ingredients) {
     result.is_empty()
   }
 
-  standard = names_of(history.standard().ingredients)
+  standard = texts_of(history.standard().ingredients)
   (first, fates) = history.fates()
   var cuts = List<Size>(), cut = first.size
   for fate in fates {
@@ -53,7 +53,7 @@ fn ingredient_lines(history: History) -> List<Traced> {
     cut += fate.items.size
   }
 
-  needed = changes.between(standard, names_of(history.served().ingredients), cuts)
+  needed = changes.between(standard, texts_of(history.served().ingredients), cuts)
   var lines = needed.edits.map(change => Traced {
     text: change.wording(standard),
     layers: in_layer_order(change.targets(standard).flat_map(at => fates[at].layers())),

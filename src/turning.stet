@@ -186,7 +186,7 @@ fn align_values(before: [Value], after: [Value]) -> Alignment {
 // The later copies of an ingredient count as new, and so does one that's picked, so their keys
 // leave out where they were called for.
 fn keys_of(items: [Value], texts: [Text]) -> List<(Str, Size?)> {
-  var seen = Set<Ingredient>()
+  var seen = Set<Mention>()
   List.filled_by(items.size, nth => match items[nth] {
     :ingredient(one) if not one.is_picked and seen.add(one) => (texts[nth][..], one.at)
     else => (texts[nth][..], none)

@@ -7,32 +7,25 @@ pub type Value =
   | money(Money)
   | truth(Bool)
   | text(Mention)
-  | ingredient(Ingredient)
+  | ingredient(Mention)
   | list(List<Value>)  // Lists are flat: one that's put in another is spliced into it.
 
-// A text or an ingredient's name. `at` is where the menu called for it, which lets a trace tell one
-// cheese from another.
-pub data Mention { text: Text, at: Size? = none }
-
-pub fn texts_of(mentions: [Mention]) -> List<Text> { mentions.map(mention => mention.text) }
-
-// A menu's methods can't see any `at`, `taken_from` or `is_picked`, so they compare values by
-// `equals` and not by `==`.
-pub data Ingredient {
-  name: Text,
-  at: Size? = none,
-  taken_from: Source? = none,
-  is_picked: Bool = false,  // by a turned `if`, in a method that turning.stet is running again
+// A text or an ingredient's name, with what a trace needs to tell one cheese from another. A menu's
+// methods see only the `text`, so they compare values by `equals` and not by `==`.
+pub data Mention {
+  text: Text,
+  at: Size? = none,            // where in the file the menu called for it
+  taken_from: Source? = none,  // the last answer that passed this ingredient on
+  is_picked: Bool = false,     // whether turning.stet found that a turned `if` picked it
 }
 
 // The nth ingredient in the answer to one of a cooking's calls.
 pub data Source { call: Size, nth: Size }
 
-pub fn names_of(ingredients: [Ingredient]) -> List<Text> { ingredients.map(item => item.name) }
+pub fn texts_of(mentions: [Mention]) -> List<Text> { mentions.map(mention => mention.text) }
 
-pub fn mentions_of(ingredients: [Ingredient]) -> List<Mention> {
-  ingredients.map(item => Mention { text: item.name, at: item.at })
-}
+// This is the same for an item in two cookings, whichever calls passed it on.
+pub fn Mention.as_called_for(self) -> (Str, Size?) { (@text, @at) }
 
 // An operation that can't be done. The interpreter adds where it was tried.
 pub data Misuse { message: Text }
@@ -77,7 +70,7 @@ pub fn Value.source(self) -> Text {
     :money(amount) => show_money(amount)
     :truth(truth) => "{truth}"
     :text(mention) => "\"" + mention.text.replace("\\", "\\\\").replace("\"", "\\\"") + "\""
-    :ingredient(ingredient) => ingredient.name
+    :ingredient(ingredient) => ingredient.text
     :list(items) => "[" + items.map(item => item.source()).join(", ") + "]"
   }
 }
@@ -101,7 +94,7 @@ pub fn Value.items(take self) -> List<Value> {
   }
 }
 
-pub fn Value.ingredients(self) -> List<Ingredient> {
+pub fn Value.ingredients(self) -> List<Mention> {
   match self {
     :ingredient(ingredient) => [ingredient]
     :list(items) =>
@@ -113,7 +106,7 @@ pub fn Value.ingredients(self) -> List<Ingredient> {
 pub fn Value.called_for(self, at: Size) -> Value {
   match self {
     :text(mention) => :text(Mention { ..mention, at })
-    :ingredient(ingredient) => :ingredient(Ingredient { ..ingredient, at })
+    :ingredient(ingredient) => :ingredient(Mention { ..ingredient, at })
     :list(items) => :list(items.map(item => item.called_for(at)))
     else => self
   }
@@ -137,7 +130,7 @@ pub fn Value.answered_by(take self, call: Size) -> Value {
 fn Value.equals(self, other: Value) -> Bool {
   match (self, other) {
     (:text(a), :text(b)) => a.text == b.text
-    (:ingredient(a), :ingredient(b)) => a.name == b.name
+    (:ingredient(a), :ingredient(b)) => a.text == b.text
     (:list(a), :list(b)) => a.size == b.size and every i in 0..a.size { a[i].equals(b[i]) }
     else => self == other
   }
@@ -192,7 +185,7 @@ fn amounts(left: Value, right: Value) -> (Int, Int)? {
 fn as_words(value: Value) -> Text {
   match value {
     :text(mention) => mention.text
-    :ingredient(ingredient) => spoken(ingredient.name)
+    :ingredient(ingredient) => spoken(ingredient.text)
     :number(_) | :money(_) | :truth(_) => value.source()
     :list(_) => fail adding_a_list()
   }

@@ -2,7 +2,7 @@ import server/scenarios { run_command, write_file }
 import ./main { refused, with_tool }
 
 fn words(text: Str) -> Value { :text(Mention { text }) }
-fn food(name: Str) -> Value { :ingredient(Ingredient { name }) }
+fn food(name: Str) -> Value { :ingredient(Mention { text: name }) }
 fn foods(names: Str) -> Value { :list(names.words().map(name => food(name))) }
 
 test "money is multiplied exactly, and divided to the nearest cent" {
