@@ -18,6 +18,13 @@ pub fn Alignment.kept(self, before: [Text]) -> List<Size?> {
   sources
 }
 
+// Returns where each old item's piece begins in the new list, and then that list's size.
+pub fn Alignment.starts(self) -> List<Size> {
+  var starts: List<Size> = [@first.size]
+  for nth, piece in @became { starts.push(starts[nth] + piece.size) }
+  starts
+}
+
 pub fn align(before: [Text], after: [Text]) -> Alignment {
   claim result.became.size == before.size
   claim result.first + result.became.flat_map(piece => piece) == after

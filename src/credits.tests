@@ -1,6 +1,5 @@
 // Tests which layers a line names.
 import server/scenarios { CommandResult, run_command, write_file }
-import ./history { Listing }
 import ./main { refused, with_tool }
 import ./menu { load }
 import ./test_support { listing_of, ticket_of, written_out }

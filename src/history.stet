@@ -1,13 +1,10 @@
-// Traces an order through its layers. The dish is cooked again as each layer is put on, and
-// whatever is different is that layer's doing, even if it only overrode a method that a lower
-// layer calls.
-import ./alignment { align_mentions }
+// Serves an order, and keeps the dish as it was after each layer was put on. credits.stet reads
+// those stages to say which layers a line names.
 import ./interpreter { Plate, cook }
 import ./menu { Menu }
 import ./mistake { Mistake }
-import ./origins { Origin }
 import ./stacking { Selection }
-import ./value { Mention, Money, texts_of }
+import ./value { Money }
 
 // The dish just after these layers were put on. There are several if the dish couldn't be made
 // without them all, as when a base leaves a method for others to define.
@@ -18,25 +15,11 @@ pub data Stage { layers: List<Size>, plate: Plate }
 pub type History {
   pub readonly stack: List<Size>,
   pub readonly stages: List<Stage>,
-  pub readonly standard_stage: Size,
-  origins: List<Origin>,  // of each served ingredient
+  standard_stage: Size,
 } where standard_stage < stages.size
-
-// A line of output, with the layers that it came from.
-pub data Traced { text: Text, layers: List<Size> }
 
 // The step from a subtotal below zero to one above it may be more than Money holds.
 pub data Charge { cents: i128, layers: List<Size> }
-
-// The two lists on a plate.
-pub type Listing = ingredients | instructions
-
-pub fn Listing.of(self, plate: Plate) -> [Mention] {
-  match self {
-    :ingredients => plate.ingredients
-    :instructions => plate.instructions
-  }
-}
 
 pub fn record(menu: Menu, selection: Selection) -> History {
   spec whole = stacking.stack(menu, selection.dish, selection.options)
@@ -84,8 +67,7 @@ pub fn record(menu: Menu, selection: Selection) -> History {
   standard_stages = put_on(menu, [], standard)
   standard_stage = standard_stages.size - 1
   stages = standard_stages + put_on(menu, standard, stack)
-  found = origins.find(menu, standard, stack, stages[stages.size - 1].plate)
-  History { stack, stages, standard_stage, origins: found }
+  History { stack, stages, standard_stage }
 }
 
 // Adds the layers that `start` lacks one at a time, each in its own place in `stack`.
@@ -132,111 +114,11 @@ fn put_on(menu: Menu, start: [Size], stack: [Size]) -> List<Stage> {
 
 pub fn History.standard(self) -> read Plate { @stages[@standard_stage].plate }
 pub fn History.served(self) -> read Plate { @stages[@stages.size - 1].plate }
+pub fn History.standard_stages(self) -> [Stage] { @stages[..=@standard_stage] }
+pub fn History.option_stages(self) -> [Stage] { @stages[@standard_stage + 1..] }
 
-// Returns each item that's served, with the layer that added it and any that swapped it since. An
-// ingredient also has the options that put it in without its showing at their own stage.
-pub fn History.trace(self, listing: Listing) -> List<Traced> {
-  var lines = List<Traced>(), before: [Mention] = []
-  for stage in @stages {
-    after = listing.of(stage.plate)
-    alignment = align_mentions(before, after)
-    lines = stage.added(alignment.first) + stage.rewritten(lines, alignment.became)
-    before = after
-  }
-
-  if listing == :ingredients { @name_origins(edit lines) }
-  lines
-}
-
-// The standard dish's layers stay first on each line, and the options follow in layer order.
-fn History.name_origins(self, edit lines: List<Traced>) {
-  standard = Set.of(@stages[..=@standard_stage].flat_map(stage => stage.layers))
-  is_changed = lines.map(line => line.layers.any(layer => not standard.has(layer)))
-  credits = origins.of_all(@served(), @origins, is_changed)
-  for at, found in credits {
-    if found.is_empty() { continue }
-    options = lines[at].layers.filter(layer => not standard.has(layer)) + found
-    lines[at].layers.retain(layer => standard.has(layer))
-    lines[at].layers.append(in_layer_order(options))
-  }
-}
-
-pub fn in_layer_order(layers: [Size]) -> List<Size> { Set.of(layers).keys().sorted() }
-
-fn Stage.added(self, texts: [Text]) -> List<Traced> {
-  texts.map(text => Traced { text, layers: @layers })
-}
-
-// A piece begins with the earlier line, kept or swapped, and the rest of it is added.
-fn Stage.rewritten(self, lines: [Traced], became: [List<Text>]) -> List<Traced> {
-  var traced = List<Traced>()
-  for old_position, piece in became {
-    earlier = lines[old_position]
-    for position, text in piece {
-      layers = if position > 0 {
-        copy @layers
-      } else if text == earlier.text {
-        copy earlier.layers
-      } else {
-        (copy earlier.layers) + (copy @layers)
-      }
-
-      traced.push(Traced { text, layers })
-    }
-  }
-
-  traced
-}
-
-// What the options made of one standard ingredient. `items` are served in its place, each with the
-// options that added or swapped it. It's the first of them, unless `removed_by` says who took it.
-pub data Fate { items: List<Traced>, removed_by: List<Size> = [] }
-
-pub fn Fate.layers(self) -> List<Size> { @removed_by + @items.flat_map(item => item.layers) }
-
-// Returns what the options put before all of the standard ingredients, and the fate of each.
-// It goes a stage at a time, since comparing just the standard and the served dish would mix up
-// what different options did to neighbors.
-pub fn History.fates(self) -> (List<Traced>, List<Fate>) {
-  var first = List<Traced>()
-  standard = texts_of(@standard().ingredients)
-  var fates = standard.map(text => Fate { items: [Traced { text, layers: [] }] })
-  for at in @standard_stage + 1..@stages.size {
-    stage = @stages[at]
-    alignment = align_mentions(@stages[at - 1].plate.ingredients, stage.plate.ingredients)
-    var position = first.size
-    first = stage.added(alignment.first) + stage.rewritten(first, alignment.became[..position])
-    for edit fate in fates {
-      became = alignment.became[position..position + fate.items.size]
-      position += became.size
-      if fate.removed_by.is_empty() and became[0].is_empty() {
-        fate.removed_by = fate.items[0].layers + stage.layers
-      }
-
-      fate.items = stage.rewritten(fate.items, became)
-    }
-  }
-
-  @credit_origins(edit first, edit fates)
-  (first, fates)
-}
-
-// Adds the options that put an item in without its showing at their own stage.
-fn History.credit_origins(self, edit first: List<Traced>, edit fates: List<Fate>) {
-  var is_changed = List.filled(first.size, true)
-  for fate in fates {
-    for item in fate.items { is_changed.push(not item.layers.is_empty()) }
-  }
-
-  credits = origins.of_changed(@served().ingredients, @origins, is_changed)
-  var position = first.size
-  for at in 0..first.size { first[at].layers.extend(credits[at]) }
-  for edit fate in fates {
-    for edit item in fate.items {
-      item.layers.extend(credits[position])
-      position += 1
-    }
-  }
+pub fn History.standard_stack(self) -> List<Size> {
+  @standard_stages().flat_map(stage => stage.layers)
 }
 
 // Returns what each layer did to the price, leaving out those that did nothing.

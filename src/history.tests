@@ -1,6 +1,6 @@
 import ./menu { load }
 import ./test_support { history_of }
-import ./value { show_cents }
+import ./value { show_cents, texts_of }
 
 const source = `
   ingredient bun, beef, tofu, cheese

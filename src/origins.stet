@@ -1,6 +1,5 @@
 // Follows each served ingredient back through the methods that ran, to the options that put it in.
-// Cooking a layer at a time misses some of those: an option that adds cheese to tofu does nothing
-// until a later one says `patty = tofu`.
+// credits.stet says why the stages aren't enough for that.
 import ./alignment { Alignment, align_by, align_mentions }
 import ./interpreter { Call, Omission, Plate }
 import ./menu { Menu }
@@ -132,50 +131,8 @@ fn in_order_of_return(calls: [Call]) -> List<Size> {
   returned + running.reversed()
 }
 
-// Leaves origins on just the items that the ticket asks for. It may take an option's item for a
-// standard one of the same kind, and ask for that one instead, so those get that item's origin.
-pub fn of_changed(served: [Mention], found: [Origin], is_changed: [Bool]) -> List<Origin> {
-  var mistaken = Map<Text, Origin>()
-  for at, item in served {
-    if is_changed[at] { continue }
-    for option in found[at] { mistaken.get_or_insert(item.text, []).push_unique(option) }
-  }
-
-  var credits = List.filled(served.size, List<Size>())
-  for at, item in served {
-    if not is_changed[at] { continue }
-    credits[at] = found[at]
-    if mistaken.get(item.text) is some(options) { credits[at].extend(options) }
-  }
-
-  credits
-}
-
-// Returns those, and also the origins of the items that the ticket takes for standard ones.
-pub fn of_all(served: Plate, found: [Origin], is_changed: [Bool]) -> List<Origin> {
-  var credits = of_changed(served.ingredients, found, is_changed)
-  if every at in 0..found.size { is_changed[at] or found[at].is_empty() } { return credits }
-
-  // If the ticket asks for an item in place of its copy, the copy stands for the original. So it
-  // only keeps the options that both came from.
-  originals = originals_of(served)
-  var in_common = Map<Source, Origin>()
-  for at, original in originals {
-    if not is_changed[at] { continue }
-    in_common.get_or_insert(original, found[at]).retain(option => found[at].has(option))
-  }
-
-  for at, original in originals {
-    if is_changed[at] { continue }
-    credits[at] = found[at]
-    if in_common.get(original) is some(kept) { credits[at].retain(option => kept.has(option)) }
-  }
-
-  credits
-}
-
 // Returns where each served ingredient was first in an answer. That's the same for its copies.
-fn originals_of(served: Plate) -> List<Source> {
+pub fn originals_of(served: Plate) -> List<Source> {
   calls = ingredient_calls(served)
   var originals = List.filled(calls.size, List<Source>())
   for call in in_order_of_return(calls) {

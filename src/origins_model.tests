@@ -1,5 +1,6 @@
 // Checks who is named for each ingredient, on generated orders whose options may override `patty`.
 // The model is told what each option does, and calls none of the program's code.
+import ./credits { IngredientCredits }
 import ./interpreter
 import ./menu { Menu, load }
 import ./origins
@@ -200,9 +201,8 @@ fn check_assembly(options: [Option]) {
   }
 
   // Each line has all that the ticket credits with its item, once each and in layer order.
-  (first, fates) = history_of(menu, order).fates()
-  for at, item in first + fates.flat_map(fate => fate.items) {
-    expect menu.names(item.layers).all(name => lines[at].names.has(name))
+  for at, credit in IngredientCredits(menu, history_of(menu, order)).served {
+    expect menu.names(credit.on_ticket()).all(name => lines[at].names.has(name))
     expect lines[at].names
       == menu.layers.map(layer => layer.name).filter(name => lines[at].names.has(name))
   }

@@ -1,7 +1,8 @@
 // What's printed for an order.
 import unicode
+import ./credits { IngredientCredits, Traced }
 import ./declarations { Order }
-import ./history { History, Traced }
+import ./history { History }
 import ./menu { Menu }
 import ./mistake { Mistake }
 import ./stacking { Selection, select }
@@ -48,13 +49,15 @@ pub fn refusal(order_title: Str, mistake: Mistake) -> Mistake {
 fn for_selection(menu: Menu, selection: Selection, shows_calls: Bool) -> Text {
   history = history.record(menu, selection)
   dish = menu.layers[selection.dish].name
-  assembly = history.trace(:ingredients).map(line => Traced { ..line, text: spoken(line.text) })
-  ticket_rows = ticket.lines(history).map(line => row([line.text, sources(menu, line.layers)]))
+  ingredients = IngredientCredits(menu, history)
+  assembly = ingredients.assembly().map(line => Traced { ..line, text: spoken(line.text) })
+  ticket_rows =
+    ticket.lines(history, ingredients).map(line => row([line.text, sources(menu, line.layers)]))
   calls = if shows_calls { section("Calls", call_rows(menu, history), []) } else { "" }
   "Order: {title(dish, menu.names(selection.options))}\n"
     + "Layers: {menu.names(history.stack).join(" > ")}\n"
     + section("Assembly", numbered(menu, assembly), [:right])
-    + section("Instructions", numbered(menu, history.trace(:instructions)), [:right])
+    + section("Instructions", numbered(menu, credits.instructions(history)), [:right])
     + section("Price", bill_rows(menu, history), [:right])
     + section("Ticket", [row([unicode.upper(spoken(dish))])] + ticket_rows, [])
     + calls

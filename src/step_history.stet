@@ -17,8 +17,10 @@ pub fn follow(history: History) -> StepHistory {
     left_out: [],
   }
 
-  for at in history.standard_stage + 1..history.stages.size {
-    steps.put_on(history.stages[at], before: history.stages[at - 1].plate.instructions)
+  var before: [Mention] = standard
+  for stage in history.option_stages() {
+    steps.put_on(stage, before)
+    before = stage.plate.instructions
   }
 
   steps

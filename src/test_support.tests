@@ -1,7 +1,8 @@
 // Plumbing that the tests share: placing an order, and reading its lines. Nothing here works out
 // what an answer should be, since each model has to do that for itself.
+import ./credits { IngredientCredits, Listing, Traced }
 import ./declarations { Order }
-import ./history { History, Listing, Traced }
+import ./history { History }
 import ./menu { Menu }
 import ./reader { Name }
 import ./stacking
@@ -25,11 +26,16 @@ pub data Line { text: Text, names: List<Text> }
 
 // Returns the lines of the Assembly or of the Instructions.
 pub fn listing_of(menu: Menu, order: Str, listing: Listing) -> List<Line> {
-  with_names(menu, history_of(menu, order).trace(listing))
+  history = history_of(menu, order)
+  match listing {
+    :ingredients => with_names(menu, IngredientCredits(menu, history).assembly())
+    :instructions => with_names(menu, credits.instructions(history))
+  }
 }
 
 pub fn ticket_of(menu: Menu, order: Str) -> List<Line> {
-  with_names(menu, ticket.lines(history_of(menu, order)))
+  history = history_of(menu, order)
+  with_names(menu, ticket.lines(history, IngredientCredits(menu, history)))
 }
 
 fn with_names(menu: Menu, lines: [Traced]) -> List<Line> {

@@ -1,18 +1,22 @@
 // The kitchen ticket, which says only how an order differs from the standard dish.
 import ./changes { Changes }
+import ./credits { IngredientCredits, Traced, in_layer_order }
+import ./history { History, record }
 import ./interpreter { Plate, cook }
 import ./menu { Menu }
 import ./stacking { Selection, stack }
-import ./history { History, Traced, in_layer_order, record }
 import ./step_history { StepHistory, repeats }
 import ./steps
 import ./value { texts_of }
 
-pub fn lines(history: History) -> List<Traced> { ingredient_lines(history) + step_lines(history) }
+pub fn lines(history: History, credits: IngredientCredits) -> List<Traced> {
+  ingredient_lines(history, credits) + step_lines(history)
+}
 
 // An order's ticket leads from what the standard stack cooks to what the order's whole stack does.
-pub proof fn ticket_makes_the_order(menu: Menu, selection: Selection) {
-  claim if record(menu, selection) returns history and ingredient_lines(history) returns written {
+pub proof fn ticket_makes_the_order(menu: Menu, selection: Selection, credits: IngredientCredits) {
+  claim if record(menu, selection) returns history
+      and ingredient_lines(history, credits) returns written {
     leads(
       written,
       from: cook(menu, stack(menu, selection.dish, [])),
@@ -39,28 +43,22 @@ spec fn spells(written: [Traced], needed: Changes, standard: [Text]) -> Bool {
     and every i, change in needed.edits { written[start + i].text == change.wording(standard) }
 }
 
-fn ingredient_lines(history: History) -> List<Traced> {
+fn ingredient_lines(history: History, credits: IngredientCredits) -> List<Traced> {
   claim leads(result, from: history.standard(), to: history.served())
   claim if texts_of(history.served().ingredients) == texts_of(history.standard().ingredients) {
     result.is_empty()
   }
 
   standard = texts_of(history.standard().ingredients)
-  (first, fates) = history.fates()
-  var cuts = List<Size>(), cut = first.size
-  for fate in fates {
-    cuts.push(cut)
-    cut += fate.items.size
-  }
-
+  cuts = credits.shares.map(share => share.start)
   needed = changes.between(standard, texts_of(history.served().ingredients), cuts)
   var lines = needed.edits.map(change => Traced {
     text: change.wording(standard),
-    layers: in_layer_order(change.targets(standard).flat_map(at => fates[at].layers())),
+    layers: credits.for_line(change.targets(standard)),
   })
 
   if needed.wording_of_first() is some(text) {
-    lines.insert(0, Traced { text, layers: in_layer_order(first.flat_map(item => item.layers)) })
+    lines.insert(0, Traced { text, layers: credits.for_first_line() })
   }
 
   lines

@@ -1,7 +1,7 @@
 // Checks whom the Assembly and the Instructions credit, on generated orders whose options each do
 // several things. The model is told what an option does, and follows every line through it. It
 // never compares two lists, and calls none of the program's code.
-import ./history { Listing }
+import ./credits { Listing }
 import ./menu { load }
 import ./test_support { Line, listing_of }
 
