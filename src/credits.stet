@@ -3,7 +3,8 @@
 //
 // 1. Stages (history.stet). The dish is cooked again as each layer is put on, and whatever is
 //    different is that layer's doing, even if it only overrode a method that a lower layer calls.
-//    That's all that the Instructions, the ticket's step lines and the bill go by.
+//    That's all that the Instructions, the ticket's step lines and the bill go by. A step
+//    line also has to know which step moved, and step_history.stet reads that from the stages.
 // 2. Origins (origins.stet). An option may do nothing at its own stage: one that adds cheese to
 //    tofu waits for a later one to say `patty = tofu`. So each served ingredient is also followed
 //    back through the methods that ran, to the options that put it in.
@@ -15,12 +16,14 @@ import ./history { History, Stage }
 import ./interpreter { Plate }
 import ./menu { Menu }
 import ./origins { Origin }
+import ./step_history { Step, StepHistory, repeats }
+import ./steps { Placed }
 import ./value { Mention, Source }
 
 // A line of output, with the layers that it came from.
 pub data Traced { text: Text, layers: List<Size> }
 
-pub fn in_layer_order(take layers: List<Size>) -> List<Size> {
+fn in_layer_order(take layers: List<Size>) -> List<Size> {
   layers.sort()
   layers.dedup()
   layers
@@ -85,6 +88,61 @@ fn IngredientCredits.start_of(self, nth: Size) -> Size { @shares.get(nth)?.start
 
 pub fn instructions(history: History) -> List<Traced> {
   follow(:instructions, [], history.stages).items
+}
+
+// Who's named on the ticket's step lines.
+pub type StepCredits {
+  standard: [Text],
+  served: [Step],
+  by_position: List<List<Size>>,    // who changed each standard step
+  by_words: Map<Text, List<Size>>,  // who changed any step with these words, if one line tells all
+  untold: List<Size>,               // who changed the standard steps that the ticket leaves alone
+}
+
+pub fn StepCredits.new(
+  followed: StepHistory,
+  standard: [Text],
+  needed: steps.Changes,
+) -> StepCredits {
+  told =
+    needed.skipped().map(at => Text(standard[at])) + needed.placed.map(step => Text(step.words))
+  shared_words = repeats(standard).union(repeats(told))
+  var by_position = List.filled(standard.size, List<Size>()), by_words = Map<Text, List<Size>>()
+  var untold = List<Size>()
+  for step in followed.served + followed.left_out {
+    if not shared_words.has(step.words) {
+      by_words.get_or_insert(step.words, []).extend(step.options)
+    }
+
+    at = step.standard else continue
+    by_position[at] = step.options
+    if needed.fates[at] == :kept { untold.extend(step.options) }
+  }
+
+  StepCredits {
+    standard,
+    served: followed.served,
+    by_position,
+    by_words,
+    untold: in_layer_order(untold),
+  }
+}
+
+pub fn StepCredits.for_skip(self, at: Size) -> List<Size> {
+  @for_line(@standard[at], @by_position[at])
+}
+
+pub fn StepCredits.for_placed(self, step: Placed) -> List<Size> {
+  taken_by = step.moved_from.map(at => copy @by_position[at]) else []
+  @for_line(step.words, taken_by + @served[step.position].options)
+}
+
+// `own` are the options that changed the line's own step.
+fn StepCredits.for_line(self, words: Str, own: [Size]) -> List<Size> {
+  // Moving a and b past c can be told as moving c, which no layer touched.
+  var layers = if own.is_empty() { copy @untold } else { copy own }
+  if @by_words.get(words) is some(options) { layers.extend(options) }
+  in_layer_order(layers)
 }
 
 // The two lists on a plate.

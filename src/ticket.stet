@@ -1,11 +1,11 @@
 // The kitchen ticket, which says only how an order differs from the standard dish.
 import ./changes { Changes }
-import ./credits { IngredientCredits, Traced, in_layer_order }
+import ./credits { IngredientCredits, StepCredits, Traced }
 import ./history { History, record }
 import ./interpreter { Plate, cook }
 import ./menu { Menu }
 import ./stacking { Selection, stack }
-import ./step_history { StepHistory, repeats }
+import ./step_history
 import ./steps
 import ./value { texts_of }
 
@@ -99,51 +99,12 @@ fn step_lines(history: History) -> List<Traced> {
   followed = step_history.follow(history)
   (sources, stays) = followed.sources(standard)
   needed = steps.between(standard, texts_of(history.served().instructions), sources, stays)
-  blame = Blame(followed, standard, needed)
-  skips = needed.skipped().map(at => Traced {
-    text: steps.wording_of_skip(standard, at),
-    layers: blame.for_line(standard[at], blame.by_position[at]),
+  credits = StepCredits(followed, standard, needed)
+  skips = needed.skipped()
+    .map(at => Traced { text: steps.wording_of_skip(standard, at), layers: credits.for_skip(at) })
+
+  skips + needed.placed.map(step => Traced {
+    text: step.wording(standard),
+    layers: credits.for_placed(step),
   })
-
-  skips + needed.placed.map(step => {
-    taken_by = step.moved_from.map(at => copy blame.by_position[at]) else []
-    Traced {
-      text: step.wording(standard),
-      layers: blame.for_line(step.words, taken_by + followed.served[step.position].options),
-    }
-  })
-}
-
-// The options that the step lines may name.
-type Blame {
-  by_position: List<List<Size>>,  // who changed each standard step
-  by_words: Map<Text, List<Size>>,  // who changed any step with these words, if one line tells all
-  untold: List<Size>,  // who changed the standard steps that the ticket leaves in their places
-}
-
-fn Blame.new(followed: StepHistory, standard: [Text], needed: steps.Changes) -> Blame {
-  told =
-    needed.skipped().map(at => Text(standard[at])) + needed.placed.map(step => Text(step.words))
-  shared_words = repeats(standard).union(repeats(told))
-  var by_position = List.filled(standard.size, List<Size>()), by_words = Map<Text, List<Size>>()
-  var untold = List<Size>()
-  for step in followed.served + followed.left_out {
-    if not shared_words.has(step.words) {
-      by_words.get_or_insert(step.words, []).extend(step.options)
-    }
-
-    at = step.standard else continue
-    by_position[at] = step.options
-    if needed.fates[at] == :kept { untold.extend(step.options) }
-  }
-
-  Blame { by_position, by_words, untold: in_layer_order(untold) }
-}
-
-// `own` are the options that changed the line's own step.
-fn Blame.for_line(self, words: Str, own: [Size]) -> List<Size> {
-  // Moving a and b past c can be told as moving c, which no layer touched.
-  var layers = if own.is_empty() { copy @untold } else { copy own }
-  if @by_words.get(words) is some(options) { layers.extend(options) }
-  in_layer_order(layers)
 }
