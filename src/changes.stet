@@ -3,13 +3,13 @@ import ./alignment { cut }
 import ./value { spoken }
 
 // Every change names an item of the standard dish, so a cook can make them in any order.
-pub data Changes { first: List<Text>, edits: List<Edit> }
+pub data IngredientChanges { first: List<Text>, edits: List<Edit> }
 
 // `nth` picks one of several such ingredients, counting from 1. If it's none, each one changes.
 pub data Edit { ingredient: Text, nth: Int?, becomes: List<Text> }
 
 // `cuts` says where each standard item's share of `wanted` begins. Any cuts make the right dish.
-pub fn between(standard: [Text], wanted: [Text], cuts: [Size]) -> Changes {
+pub fn between(standard: [Text], wanted: [Text], cuts: [Size]) -> IngredientChanges {
   require cuts.size == standard.size
 
   claim applied(result, standard) == wanted
@@ -22,7 +22,7 @@ pub fn between(standard: [Text], wanted: [Text], cuts: [Size]) -> Changes {
   // The standard ingredients need no changes, however they were reached.
   claim if wanted == standard { result.first.is_empty() and result.edits.is_empty() }
 
-  if wanted == standard { return Changes { first: [], edits: [] } }
+  if wanted == standard { return IngredientChanges { first: [], edits: [] } }
   alignment = cut(wanted, cuts)
   edits = edits_for(standard, alignment.became)
   proof flat_map_same(
@@ -31,16 +31,16 @@ pub fn between(standard: [Text], wanted: [Text], cuts: [Size]) -> Changes {
     alignment.became,
     piece => piece,
   )
-  Changes { first: alignment.first, edits }
+  IngredientChanges { first: alignment.first, edits }
 }
 
 // What a cook makes by following the changes.
-pub spec fn applied(changes: Changes, standard: [Text]) -> [Text] {
+pub spec fn applied(changes: IngredientChanges, standard: [Text]) -> [Text] {
   changes.first + range_list(0, standard.size).flat_map(i => outcome(changes.edits, standard, i))
 }
 
 // No two edits give different orders about the same item.
-pub spec fn agree(changes: Changes, standard: [Text]) -> Bool {
+pub spec fn agree(changes: IngredientChanges, standard: [Text]) -> Bool {
   every i in 0..standard.size {
     every a in changes.edits {
       every b in changes.edits {
@@ -134,7 +134,7 @@ pub fn Edit.wording(self, standard: [Text]) -> Text {
   "SUB {listed(@becomes)} FOR {target}"
 }
 
-pub fn Changes.wording_of_first(self) -> Text? {
+pub fn IngredientChanges.wording_of_first(self) -> Text? {
   if @first.is_empty() { none } else { "ADD {listed(@first)} FIRST" }
 }
 

@@ -17,7 +17,7 @@ import ./interpreter { Plate }
 import ./menu { Menu }
 import ./origins { Origin }
 import ./step_history { Step, StepHistory, repeats }
-import ./steps { Placed }
+import ./steps { Placed, StepChanges }
 import ./value { Mention, Source }
 
 // A line of output, with the layers that it came from.
@@ -102,7 +102,7 @@ pub type StepCredits {
 pub fn StepCredits.new(
   followed: StepHistory,
   standard: [Text],
-  needed: steps.Changes,
+  needed: StepChanges,
 ) -> StepCredits {
   told =
     needed.skipped().map(at => Text(standard[at])) + needed.placed.map(step => Text(step.words))

@@ -1,7 +1,7 @@
 // Follows each served ingredient back through the methods that ran, to the options that put it in.
 // credits.stet says why the stages aren't enough for that.
 import ./alignment { Alignment, align_by, align_mentions }
-import ./interpreter { Call, Omission, Plate }
+import ./interpreter { Call, Omission, Plate, Turners }
 import ./menu { Menu }
 import ./value { Mention, Source, texts_of }
 
@@ -34,7 +34,7 @@ pub fn find(menu: Menu, standard: [Size], stack: [Size], served: Plate) -> List<
 
     for nth in 0..answer.size {
       if is_kept[nth] { continue }
-      for turner in turners[position][nth] { found[nth].push_unique(turner) }
+      for turner in turners[position].of(nth) { found[nth].push_unique(turner) }
       if is_option { found[nth].push_unique(call.layer) }
     }
 
@@ -72,18 +72,18 @@ fn listed_again(
   stack: [Size],
   options: [Size],
   call: Call,
-  turners: [Origin],
+  turners: Turners,
 ) -> List<Bool> {
   answer = call.answer().ingredients()
   hidden = hidden_by(menu, stack, options, call)
   var is_kept = align_mentions(hidden, answer).kept(texts_of(hidden)).map(at => at is not none)
-  if turners.all(named => named.is_empty()) { return is_kept }
+  if turners.is_empty() { return is_kept }
 
   // A helper that turned this option's `if` may have turned one of the dish's too.
   without_others = stack.filter(layer => layer == call.layer or not options.has(layer))
   usual = texts_of(hidden_by(menu, without_others, options, call))
   for nth, item in answer {
-    if not turners[nth].is_empty() and not usual.has(item.text) { is_kept[nth] = false }
+    if not turners.of(nth).is_empty() and not usual.has(item.text) { is_kept[nth] = false }
   }
 
   is_kept

@@ -1,7 +1,7 @@
 // The changes that turn the standard dish's steps into an order's.
 
 // There's a fate for each standard step. Those that are placed go in the sequence of their numbers.
-pub data Changes { fates: List<Fate>, placed: List<Placed> }
+pub data StepChanges { fates: List<Fate>, placed: List<Placed> }
 pub type Fate = kept | skipped | moved
 
 // A step to put in. It's one more, unless `moved_from` says which standard step it is.
@@ -9,7 +9,7 @@ pub data Placed { words: Text, position: Size, moved_from: Size? }
 
 // `sources` says which standard step each wanted one is, and `stays` whether that's left in its
 // place. Any answers make the right steps.
-pub fn between(standard: [Text], wanted: [Text], sources: [Size?], stays: [Bool]) -> Changes {
+pub fn between(standard: [Text], wanted: [Text], sources: [Size?], stays: [Bool]) -> StepChanges {
   require sources.size == wanted.size and stays.size == wanted.size
 
   claim leads(result, from: standard, to: wanted)
@@ -37,12 +37,12 @@ pub fn between(standard: [Text], wanted: [Text], sources: [Size?], stays: [Bool]
     }
   }
 
-  Changes { fates, placed }
+  StepChanges { fates, placed }
 }
 
 // A cook who strikes out each skipped or moved step, and then puts in the others at their numbers,
 // lowest first, gets from one list to the other.
-pub spec fn leads(changes: Changes, from: [Text], to: [Text]) -> Bool {
+pub spec fn leads(changes: StepChanges, from: [Text], to: [Text]) -> Bool {
   changes.fates.size == from.size
     and moves_agree(changes.fates, changes.placed, from)
     and are_in_sequence(changes.placed)
@@ -94,7 +94,7 @@ proof fn one_more_at_end(steps: [Text], placed: [Placed], words: Text) {
 }
 
 // Returns the positions of the standard steps that are skipped.
-pub fn Changes.skipped(self) -> List<Size> {
+pub fn StepChanges.skipped(self) -> List<Size> {
   claim every i in 1..result.size { result[i - 1] < result[i] }
   claim every at in result { at < @fates.size }
   claim every at, fate in @fates { result.has(at) == (fate == :skipped) }

@@ -1,12 +1,12 @@
 // The kitchen ticket, which says only how an order differs from the standard dish.
-import ./changes { Changes }
+import ./changes { IngredientChanges }
 import ./credits { IngredientCredits, StepCredits, Traced }
 import ./history { History, record }
 import ./interpreter { Plate, cook }
 import ./menu { Menu }
 import ./stacking { Selection, stack }
 import ./step_history
-import ./steps
+import ./steps { StepChanges }
 import ./value { texts_of }
 
 pub fn lines(history: History, credits: IngredientCredits) -> List<Traced> {
@@ -28,7 +28,7 @@ pub proof fn ticket_makes_the_order(menu: Menu, selection: Selection, credits: I
 // These lines are the words for changes that turn one plate's ingredients into the other's.
 spec fn leads(written: [Traced], from: Plate, to: Plate) -> Bool {
   standard = from.ingredients.map(item => item.text)
-  any needed: Changes {
+  any needed: IngredientChanges {
     changes.applied(needed, standard) == to.ingredients.map(item => item.text)
       and changes.agree(needed, standard)
       and spells(written, needed, standard)
@@ -36,7 +36,7 @@ spec fn leads(written: [Traced], from: Plate, to: Plate) -> Bool {
 }
 
 // There's a line for each change, and no other.
-spec fn spells(written: [Traced], needed: Changes, standard: [Text]) -> Bool {
+spec fn spells(written: [Traced], needed: IngredientChanges, standard: [Text]) -> Bool {
   start = if needed.first.is_empty() { 0 } else { 1 }
   written.size == start + needed.edits.size
     and (start == 0 or needed.wording_of_first() == written[0].text)
@@ -78,14 +78,14 @@ pub proof fn ticket_gives_the_instructions(menu: Menu, selection: Selection) {
 // These lines are the words for changes that turn one plate's steps into the other's.
 spec fn directs(written: [Traced], from: Plate, to: Plate) -> Bool {
   standard = from.instructions.map(step => step.text)
-  any needed: steps.Changes {
+  any needed: StepChanges {
     steps.leads(needed, standard, to.instructions.map(step => step.text))
       and spells_steps(written, needed, standard)
   }
 }
 
 // There's a line for each step to skip, then one for each to put in, and no other.
-spec fn spells_steps(written: [Traced], needed: steps.Changes, standard: [Text]) -> Bool {
+spec fn spells_steps(written: [Traced], needed: StepChanges, standard: [Text]) -> Bool {
   skipped = needed.skipped()
   written.size == skipped.size + needed.placed.size
     and (every i, at in skipped { written[i].text == steps.wording_of_skip(standard, at) })

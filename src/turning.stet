@@ -2,15 +2,19 @@
 // again beside a cooking that lacks those helpers, and each `if` is put to both.
 part of interpreter
 
-// Returns those options for each ingredient in the answer to each of these calls, which are the
-// ones that cooking the stack's ingredients made.
-pub fn turners(
-  menu: Menu,
-  stack: [Size],
-  options: [Size],
-  calls: [Call],
-) -> List<List<List<Size>>> {
-  var found = calls.map(call => List.filled(call.answer().ingredients().size, List<Size>()))
+// Those options, for each ingredient in the answer to one call.
+pub type Turners { by_ingredient: List<List<Size>> }
+
+pub fn Turners.of(self, nth: Size) -> [Size] { @by_ingredient[nth] }
+pub fn Turners.is_empty(self) -> Bool { @by_ingredient.all(options => options.is_empty()) }
+
+// Returns the turners of each of these calls, which are the ones that cooking the stack's
+// ingredients made.
+pub fn turners(menu: Menu, stack: [Size], options: [Size], calls: [Call]) -> List<Turners> {
+  var found = calls.map(call => Turners {
+    by_ingredient: List.filled(call.answer().ingredients().size, List<Size>()),
+  })
+
   suspects = options.filter(option => not menu.layers[option].helpers().is_empty())
   if suspects.is_empty() { return found }
   may_pick = calls.map(call => has_choice(menu.layers[call.layer].methods[call.method]))
@@ -39,22 +43,16 @@ type Cookings { real: Machine, helpers: List<Text>, others: Map<List<Size>, Mach
 // Names an option for each ingredient that needs its helpers. Where either of two would do, neither
 // is needed alone. So it's also left out along with the later ones that weren't named, which names
 // the first to apply. `from_option` is the option and those after it.
-fn Cookings.judge(
-  edit self,
-  edit found: List<List<Size>>,
-  call: Call,
-  option: Size,
-  from_option: [Size],
-) {
+fn Cookings.judge(edit self, edit turners: Turners, call: Call, option: Size, from_option: [Size]) {
   alone = @picked(call, without: [option])
   var together = Map<List<Size>, List<Bool>>()
-  for nth in 0..found.size {
-    if not together.has(found[nth]) {
-      unnamed = from_option.filter(other => not found[nth].has(other))
-      together[found[nth]] = @picked(call, without: unnamed)
+  for nth, edit named in turners.by_ingredient {
+    if not together.has(named) {
+      unnamed = from_option.filter(other => not named.has(other))
+      together[named] = @picked(call, without: unnamed)
     }
 
-    if alone[nth] or together[found[nth]][nth] { found[nth].push(option) }
+    if alone[nth] or together[named][nth] { named.push(option) }
   }
 }
 
