@@ -82,3 +82,16 @@ test "a method has to be both defined and called" {
     == "no ingredient or group is named `cost`: to call the method, write self.cost"
   expect loaded(`dish a { price = self.cost } mixin b { cost = for x in next { x } }`) == "a b"
 }
+
+test "of several unknown names, the one that's written first is reported, however deep it is" {
+  body = each(places)
+  expect loaded("dish a \{ price = [{body}, self.z, z] }") == "no ingredient or group is named `x`"
+  expect loaded("dish a \{ price = [{body.replace("x", "self.x")}, z] }") == "no layer defines `x`"
+  expect loaded(`mixin m { price = [[y]] } dish a { price = x }`)
+    == "no ingredient or group is named `y`"
+}
+
+test "an unknown name comes before a method that nothing calls, and that before a heading's" {
+  expect loaded(`mixin a after b { prise = 1 } dish d { price = self.x }`) == "no layer defines `x`"
+  expect loaded(`mixin a after b { prise = 1  cost = 1 }`) == "nothing calls the method `prise`"
+}
