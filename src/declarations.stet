@@ -16,6 +16,19 @@ pub data Method { name: Name, body: Expression }
 pub data Order { dish: Name, taps: List<Name> }
 pub type Kind = dish | mixin
 
+// The methods that the kiosk itself calls. Any other is a helper.
+pub const asked_by_kiosk: List<Text> = ["ingredients", "price", "instructions"]
+
+// Returns each name that follows `self.` in its methods.
+pub fn Layer.self_calls(self) -> Set<Text> {
+  var called = Set<Text>()
+  for method in @methods {
+    method.body.each_part((part, _) => if part.form is :self_call(name) { called.add(name) })
+  }
+
+  called
+}
+
 // One name in a layer's heading, such as `double` in `mixin meatless after double`.
 pub data Link { relation: Relation, target: Name }
 

@@ -26,31 +26,47 @@ pub type Action =
   | or_else(Expression)
   | call(ListMethod, List<Expression>)
 
-// Returns this expression and each that's written inside it, whether or not that would run.
-pub fn Expression.parts(self) -> List<read Expression> {
-  var parts: List<read Expression> = [self], done: Size = 0
-  while done < parts.size {
-    match parts[done].form {
-      :literal(_) | :name(_) | :next | :self_call(_) => {}
-      :list(items) => for item in items { parts.push(item) }
-      :negation(inner) => parts.push(inner)
-      :choice(condition, if_true, if_false) => parts.append([condition, if_true, if_false])
-      :for_each(_, list, body) => parts.append([list, body])
-      :chain(first, links) => {
-        parts.push(first)
-        for link in links {
-          match link.action {
-            :operate(_, right) | :and_also(right) | :or_else(right) => parts.push(right)
-            :call(_, arguments) => for argument in arguments { parts.push(argument) }
-          }
+// Visits this expression and each that's inside it, as they're written, and whether or not they
+// would run. Each comes with the variables of the loops that it's in.
+pub fn Expression.each_part<E>(self, visit: fn(Expression, [Text]) fails E) {
+  var variables = List<Text>()
+  @walk(edit variables, visit)
+}
+
+pub fn Expression.has_part(self, is_sought: fn(Form) -> Bool) -> Bool {
+  var is_found = false
+  @each_part((part, _) => { is_found = is_found or is_sought(part.form) })
+  is_found
+}
+
+fn Expression.walk<E>(self, edit variables: List<Text>, visit: fn(Expression, [Text]) fails E) {
+  visit(self, variables)
+  match @form {
+    :literal(_) | :name(_) | :next | :self_call(_) => {}
+    :list(items) => for item in items { item.walk(edit variables, visit) }
+    :negation(inner) => inner.walk(edit variables, visit)
+    :choice(condition, if_true, if_false) => {
+      condition.walk(edit variables, visit)
+      if_true.walk(edit variables, visit)
+      if_false.walk(edit variables, visit)
+    }
+    :for_each(variable, list, body) => {
+      list.walk(edit variables, visit)
+      variables.push(variable)
+      body.walk(edit variables, visit)
+      _ = variables.pop()
+    }
+    :chain(first, links) => {
+      first.walk(edit variables, visit)
+      for link in links {
+        match link.action {
+          :operate(_, right) | :and_also(right) | :or_else(right) =>
+            right.walk(edit variables, visit)
+          :call(_, arguments) => for argument in arguments { argument.walk(edit variables, visit) }
         }
       }
     }
-
-    done += 1
   }
-
-  parts
 }
 
 // How tightly operators bind, from the loosest.

@@ -1,71 +1,37 @@
 // Checks the names inside methods, so that a slip shows when the menu is loaded and not when some
 // customer picks that layer.
-import ./declarations { Layer }
+import ./declarations { Layer, asked_by_kiosk }
 import ./expression { Expression }
 import ./mistake { Mistake }
 import ./value { Value }
 
-// The methods that the kiosk itself calls.
-pub const asked_by_kiosk: List<Text> = ["ingredients", "price", "instructions"]
-
-type Checker {
-  foods: read Map<Text, Value>,
-  defined: Set<Text>,
-  called: Set<Text>,
-  variables: List<Text> = [],
-}
-
 pub fn check_methods(layers: [Layer], foods: Map<Text, Value>) {
-  var checker = Checker { foods, defined: Set.of(asked_by_kiosk), called: Set.of(asked_by_kiosk) }
+  var defined = Set.of(asked_by_kiosk), called = Set.of(asked_by_kiosk)
   for layer in layers {
-    checker.defined.extend(layer.methods.map(method => method.name.text))
+    defined.extend(layer.methods.map(method => method.name.text))
+    called.add_all(layer.self_calls())
   }
 
   for layer in layers {
-    for method in layer.methods { checker.visit(method.body) }
+    for method in layer.methods { check_names(method.body, foods, defined) }
   }
 
   // A mixin that sets `prise` would otherwise be free.
   for layer in layers {
-    unused =
-      layer.methods.first_where(method => not checker.called.has(method.name.text)) else continue
+    unused = layer.methods.first_where(method => not called.has(method.name.text)) else continue
     fail Mistake { at: unused.name.at, message: "nothing calls the method `{unused.name.text}`" }
   }
 }
 
-fn Checker.visit(edit self, expression: Expression) {
-  at = expression.at
-  match expression.form {
-    :literal(_) | :next => {}
-    :name(name) => if not @variables.has(name) and not @foods.has(name) {
-      hint = if @defined.has(name) { ": to call the method, write self.{name}" } else { "" }
-      fail Mistake { at, message: "no ingredient or group is named `{name}`{hint}" }
+fn check_names(body: Expression, foods: Map<Text, Value>, methods: Set<Text>) {
+  body.each_part((part, variables) => {
+    if part.form is :name(name) and not variables.has(name) and not foods.has(name) {
+      hint = if methods.has(name) { ": to call the method, write self.{name}" } else { "" }
+      fail Mistake { at: part.at, message: "no ingredient or group is named `{name}`{hint}" }
     }
-    :self_call(method) => {
-      if not @defined.has(method) { fail Mistake { at, message: "no layer defines `{method}`" } }
-      @called.add(method)
+
+    if part.form is :self_call(method) and not methods.has(method) {
+      fail Mistake { at: part.at, message: "no layer defines `{method}`" }
     }
-    :list(items) => for item in items { @visit(item) }
-    :negation(inner) => @visit(inner)
-    :choice(condition, if_true, if_false) => {
-      @visit(condition)
-      @visit(if_true)
-      @visit(if_false)
-    }
-    :for_each(variable, list, body) => {
-      @visit(list)
-      @variables.push(variable)
-      @visit(body)
-      _ = @variables.pop()
-    }
-    :chain(first, links) => {
-      @visit(first)
-      for link in links {
-        match link.action {
-          :operate(_, right) | :and_also(right) | :or_else(right) => @visit(right)
-          :call(_, arguments) => for argument in arguments { @visit(argument) }
-        }
-      }
-    }
-  }
+  })
 }

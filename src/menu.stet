@@ -1,5 +1,5 @@
 // A menu whose names have been checked, with its layers in the order that they apply.
-import ./declarations { Declarations, Kind, Order, Relation }
+import ./declarations { Declarations, Kind, Order, Relation, asked_by_kiosk }
 import ./expression { Expression }
 import ./lint
 import ./mistake { Mistake }
@@ -98,7 +98,7 @@ pub fn Menu.names(self, layers: [Size]) -> List<Text> { layers.map(layer => @lay
 
 // Returns its methods that the kiosk doesn't call, as they're written.
 pub fn Layer.helpers(self) -> List<Text> {
-  @methods.keys().filter(method => not lint.asked_by_kiosk.has(method))
+  @methods.keys().filter(method => not asked_by_kiosk.has(method))
 }
 
 fn define_foods(written: Declarations) -> Map<Text, Value> {
@@ -271,17 +271,6 @@ fn resolve(layer: declarations.Layer, index: Index) -> Layer {
     only_for: index.targets(layer, :only_for),
     excludes: index.targets(layer, :excludes),
     methods,
-    asks_for: self_calls(layer),
+    asks_for: layer.self_calls(),
   }
-}
-
-fn self_calls(layer: declarations.Layer) -> Set<Text> {
-  var called = Set<Text>()
-  for method in layer.methods {
-    for part in method.body.parts() {
-      if part.form is :self_call(name) { called.add(name) }
-    }
-  }
-
-  called
 }

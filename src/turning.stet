@@ -35,7 +35,7 @@ pub fn turners(menu: Menu, stack: [Size], options: [Size], calls: [Call]) -> Lis
   found
 }
 
-fn has_choice(body: Expression) -> Bool { body.parts().any(part => part.form is :choice(..)) }
+fn has_choice(body: Expression) -> Bool { body.has_part(form => form is :choice(..)) }
 
 // The order's own cooking, and those that lack some options' helpers.
 type Cookings { real: Machine, helpers: List<Text>, others: Map<List<Size>, Machine> = Map() }
@@ -88,7 +88,7 @@ fn Scope.frame(self, value: fn(Variable) -> Value) -> Frame {
 
 // Whether an expression has a `self.` call, or a variable that's from a list that has one.
 fn Scope.looks_at_self(self, expression: Expression) -> Bool {
-  expression.parts().any(part => match part.form {
+  expression.has_part(form => match form {
     :self_call(_) => true
     :name(name) => @variables.last_where(variable => variable.name == name)?.is_from_self == true
     else => false
