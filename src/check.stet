@@ -2,13 +2,11 @@
 import ./interpreter { cook }
 import ./menu { Menu }
 import ./mistake { Mistake }
+import ./objections { has_helpers_asked_for, has_needs_met, is_allowed, lacks_base, unmet_need }
 import ./option_sets
 import ./ranking { Ranking }
 import ./sliding { Passing, Slider, is_real, is_steady }
-import ./stacking {
-  Selection, are_mixins, has_helpers_asked_for, has_needs_met, is_allowed, lacks_base, objection,
-  rises, stack, unasked_helper, unmet_need,
-}
+import ./stacking { Selection, are_mixins, rises, stack }
 
 pub const max_sets = 1_000_000
 
@@ -112,13 +110,13 @@ fn Findings.try_dish(edit self, menu: Menu, ranking: Ranking, dish: Size, up_to:
   // A check's work goes by the different stacks, and not by the sets of taps that make them.
   claim before Slider.passings(_, layers) { not Slider.passings(stack: layers) called }
 
-  if standard_refusal(menu, dish) is some(mistake) {
+  standard = stack(menu, dish, [])
+  if refusal(menu, standard, objections.find(menu, dish, standard, standard)) is some(mistake) {
     @order_count += 1
     @refusals.push(Refusal { order: Selection { dish, options: [] }, mistake })
     return
   }
 
-  standard = stack(menu, dish, [])
   slider = Slider { menu, ranking, standard }
 
   // These are the sets that are listed, and those that have all the options of one that is. That
@@ -140,21 +138,21 @@ fn Findings.try_dish(edit self, menu: Menu, ranking: Ranking, dish: Size, up_to:
     is_covered = has_one_more_than_any(options, covered)
     if is_covered { covered.add(options) }
     layers = stack(menu, dish, options)
-    if objection(menu, dish, layers) is not none { continue }
+    objection = objections.find(menu, dish, standard, layers)
+    if objection?.is_on_offer == false { continue }
     @order_count += 1
 
     // Tapping what's standard or inherited makes no new stack. The set without those taps came
     // first, so it has shown the same pairs, and covers this one if it was refused.
     if not tried_stacks.add(layers) { continue }
     order = Selection { dish, options }
-    unasked = unasked_helper(menu, standard, layers)
-    if not is_covered and (unasked else refusal(menu, layers)) is some(mistake) {
+    if not is_covered and refusal(menu, layers, objection) is some(mistake) {
       covered.add(options)
       @refusals.push(Refusal { order, mistake })
     }
 
     // No sequence of its layers would make an order ask for a helper.
-    if unasked is none { @note(order, slider.passings(layers), proof_only(menu)) }
+    if objection is none { @note(order, slider.passings(layers), proof_only(menu)) }
   }
 
   proof candidates_suffice(menu, dish, up_to, mixins, sets)
@@ -185,13 +183,8 @@ fn has_one_more_than_any(options: [Size], sets: Set<List<Size>>) -> Bool {
   options.any(extra => sets.has(options.filter(option => option != extra)))
 }
 
-fn standard_refusal(menu: Menu, dish: Size) -> Mistake? {
-  standard = stack(menu, dish, [])
-  reason = unmet_need(menu, dish, standard) else objection(menu, dish, standard)
-  reason.map(message => Mistake { at: none, message }) else refusal(menu, standard)
-}
-
-fn refusal(menu: Menu, layers: [Size]) -> Mistake? {
+fn refusal(menu: Menu, layers: [Size], objection: objections.Objection?) -> Mistake? {
+  if objection is some(found) { return found.mistake }
   _ = cook(menu, layers) catch mistake { return mistake }
   none
 }

@@ -2,7 +2,7 @@
 // those stages to say which layers a line names.
 import ./interpreter { Plate, cook }
 import ./menu { Menu }
-import ./mistake { Mistake }
+import ./objections
 import ./stacking { Selection }
 import ./value { Money }
 
@@ -46,18 +46,17 @@ pub fn record(menu: Menu, selection: Selection) -> History {
   // An order is served just when the menu allows it, the standard dish has what its own mixins
   // need, no option has only helpers that nothing asks for, and both can be cooked.
   claim succeeds
-    == (stacking.is_allowed(menu, whole)
-      and stacking.has_needs_met(menu, plain)
-      and stacking.has_helpers_asked_for(menu, plain, whole)
+    == (objections.is_allowed(menu, whole)
+      and objections.has_needs_met(menu, plain)
+      and objections.has_helpers_asked_for(menu, plain, whole)
       and cook(menu, plain) succeeds
       and cook(menu, whole) succeeds)
 
   stack = stacking.stack(menu, selection.dish, selection.options)
   standard = stacking.stack(menu, selection.dish, [])
-  objection = stacking.unmet_need(menu, selection.dish, standard)
-    else stacking.objection(menu, selection.dish, stack)
-  if objection is some(message) { fail Mistake { at: none, message } }
-  if stacking.unasked_helper(menu, standard, stack) is some(mistake) { fail mistake }
+  if objections.find(menu, selection.dish, standard, stack) is some(objection) {
+    fail objection.mistake
+  }
 
   proof stacking.keeps_standard_layers(menu, selection.dish, selection.options)
   prove if every layer in stack { standard.has(layer) } { standard == stack } by {

@@ -1,4 +1,5 @@
 import ./menu { load }
+import ./mistake { Mistake }
 import ./test_support { history_of }
 import ./value { show_cents, texts_of }
 

@@ -1,7 +1,6 @@
 // Works out which layers an order has. A stack lists them from the bottom up.
 import ./declarations { Kind, Order }
 import ./menu { Layer, Menu, parents_come_first, parents_share_kind, unknown_layer }
-import ./mistake { Mistake }
 import ./reader { Name }
 
 // An order with nothing left of the sequence of its taps.
@@ -253,113 +252,4 @@ fn positions(flags: [Bool]) -> List<Size> {
   }
 
   found
-}
-
-// Each layer is with one that it's for, and beside none that it excludes.
-pub spec fn is_allowed(menu: Menu, stack: [Size]) -> Bool {
-  every position in stack {
-    menu.layers.get(position) is some(layer)
-      and (layer.only_for.is_empty() or any base in layer.only_for { stack.has(base) })
-      and every rival in layer.excludes { not stack.has(rival) }
-  }
-}
-
-// Returns why the menu doesn't allow this stack, or none if it does.
-pub fn objection(menu: Menu, dish: Size, stack: [Size]) -> Text? {
-  claim (result is none) == is_allowed(menu, stack)
-
-  for position in stack {
-    layer = menu.layers[position]
-    if lacks_base(layer, stack) { return complaint(menu, dish, layer) }
-    if layer.excludes.first_where(rival => stack.has(rival)) is some(rival) {
-      return "{layer.name} can't be combined with {menu.layers[rival].name}"
-    }
-  }
-
-  none
-}
-
-// Each layer whose `for` names a mixin is with one that it's for.
-pub spec fn has_needs_met(menu: Menu, stack: [Size]) -> Bool {
-  every position in stack {
-    menu.layers.get(position) is some(layer)
-      and ((every base in layer.only_for { menu.layers.get(base)?.kind != :mixin })
-        or any base in layer.only_for { stack.has(base) })
-  }
-}
-
-// Returns what a dish's own mixins need and its standard stack lacks. An option might bring that
-// in, but the ticket would have no base, so this is a reason to refuse any order of the dish.
-pub fn unmet_need(menu: Menu, dish: Size, standard: [Size]) -> Text? {
-  claim (result is none) == has_needs_met(menu, standard)
-
-  for position in standard {
-    layer = menu.layers[position]
-    if lacks_base(layer, standard) and is_for_a_mixin(menu, layer) {
-      return complaint(menu, dish, layer)
-    }
-  }
-
-  none
-}
-
-pub fn lacks_base(layer: Layer, stack: [Size]) -> Bool {
-  not layer.only_for.is_empty() and not layer.only_for.any(base => stack.has(base))
-}
-
-fn is_for_a_mixin(menu: Menu, layer: Layer) -> Bool {
-  layer.only_for.any(base => menu.layers[base].kind == :mixin)
-}
-
-// The words for a layer that has nothing it's for.
-fn complaint(menu: Menu, dish: Size, layer: Layer) -> Text {
-  bases = menu.names(layer.only_for).join(" or ")
-  if is_for_a_mixin(menu, layer) {
-    "{layer.name} needs {bases}"
-  } else {
-    "{layer.name} is for {bases}, not {menu.layers[dish].name}"
-  }
-}
-
-// Each option that has helpers and no `ingredients` is with a layer that asks for one of them.
-pub spec fn has_helpers_asked_for(menu: Menu, standard: [Size], stack: [Size]) -> Bool {
-  every position in stack { standard.has(position) or is_heeded(menu, stack, position) }
-}
-
-spec fn is_heeded(menu: Menu, stack: [Size], option: Size) -> Bool {
-  menu.layers.get(option) is some(layer)
-    and (layer.methods.has("ingredients")
-      or (every method, _ in layer.methods { method == "price" or method == "instructions" })
-      or any method, _ in layer.methods {
-        method != "price" and method != "instructions" and any other in stack {
-          menu.layers.get(other) is some(asker) and asker.asks_for.has(method)
-        }
-      })
-}
-
-// Returns why an option would be charged for and never reach the dish, or none if there's no such
-// option. It doesn't depend on the sequence of the stack, except for which option is blamed.
-pub fn unasked_helper(menu: Menu, standard: [Size], stack: [Size]) -> Mistake? {
-  claim (result is none) == has_helpers_asked_for(menu, standard, stack)
-
-  for done, position in stack {
-    invariant every earlier in stack[..done] {
-      standard.has(earlier) or is_heeded(menu, stack, earlier)
-    }
-
-    layer = menu.layers[position]
-    if standard.has(position) or layer.methods.has("ingredients") { continue }
-    helpers = layer.helpers()
-    if helpers.is_empty() or helpers.any(helper => is_asked_for(menu, stack, helper)) { continue }
-    return Mistake {
-      at: layer.methods[helpers[0]].at,
-      message: "no layer of this order asks for `{helpers[0]}`",
-    }
-  }
-
-  none
-}
-
-fn is_asked_for(menu: Menu, stack: [Size], helper: Str) -> Bool {
-  stack.any(position => menu.layers[position].asks_for.has(helper))
 }

@@ -1,4 +1,5 @@
 import ./menu { load }
+import ./objections
 import ./test_support { order_of }
 
 const source = `
@@ -22,7 +23,8 @@ fn stacked(words: Str) -> Text {
   selection = select(menu, order_of(words)) catch mistake { return mistake.message }
 
   layers = stack(menu, selection.dish, selection.options)
-  objection(menu, selection.dish, layers) else menu.names(layers).join(" ")
+  objection = objections.find(menu, selection.dish, stack(menu, selection.dish, []), layers)
+  objection?.mistake.message else menu.names(layers).join(" ")
 }
 
 test "a layer that's inherited by two routes, or tapped twice, is stacked once" {
