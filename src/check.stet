@@ -2,7 +2,9 @@
 import ./interpreter { cook }
 import ./menu { Menu }
 import ./mistake { Mistake }
-import ./objections { has_helpers_asked_for, has_needs_met, is_allowed, lacks_base, unmet_need }
+import ./objections {
+  Objection, has_helpers_asked_for, has_needs_met, is_allowed, lacks_base, unmet_need,
+}
 import ./option_sets
 import ./ranking { Ranking }
 import ./sliding { Passing, Slider, is_real, is_steady }
@@ -111,51 +113,139 @@ fn Findings.try_dish(edit self, menu: Menu, ranking: Ranking, dish: Size, up_to:
   claim before Slider.passings(_, layers) { not Slider.passings(stack: layers) called }
 
   standard = stack(menu, dish, [])
-  if refusal(menu, standard, objections.find(menu, dish, standard, standard)) is some(mistake) {
+  objection = objections.find(menu, dish, standard, standard)
+  if refusal(menu, standard, objection) is some(mistake) {
     @order_count += 1
     @refusals.push(Refusal { order: Selection { dish, options: [] }, mistake })
     return
   }
 
-  slider = Slider { menu, ranking, standard }
-
-  // These are the sets that are listed, and those that have all the options of one that is. That
-  // includes sets that aren't allowed, since one more option may bring in what they lack.
-  var covered = Set<List<Size>>()
-  var tried_stacks = Set<List<Size>>()
   mixins = candidates(menu, dish)
   sets = option_sets.all(mixins, up_to)
-  for at, options in sets {
-    invariant if @is_clean() {
-      (old self).is_clean()
-        and covered.is_empty()
-        and (every done in sets[..at] { is_sound(menu, dish, done) })
-        and every tried in tried_stacks { is_sound_stack(menu, standard, tried) }
-    }
-
-    invariant every Slider.passings(_, slid) returned _ { tried_stacks.has(slid) }
-
-    is_covered = has_one_more_than_any(options, covered)
-    if is_covered { covered.add(options) }
-    layers = stack(menu, dish, options)
-    objection = objections.find(menu, dish, standard, layers)
-    if objection?.is_on_offer == false { continue }
-    @order_count += 1
-
-    // Tapping what's standard or inherited makes no new stack. The set without those taps came
-    // first, so it has shown the same pairs, and covers this one if it was refused.
-    if not tried_stacks.add(layers) { continue }
-    order = Selection { dish, options }
-    if not is_covered and refusal(menu, layers, objection) is some(mistake) {
-      covered.add(options)
-      @refusals.push(Refusal { order, mistake })
-    }
-
-    // No sequence of its layers would make an order ask for a helper.
-    if objection is none { @note(order, slider.passings(layers), proof_only(menu)) }
-  }
+  (attempts, order_count) = orders_on_offer(menu, dish, standard, sets)
+  @order_count += order_count
+  @refusals.append(smallest_refusals(menu, dish, sets, attempts))
+  @slide_each(Slider { menu, ranking, standard }, dish, sets, attempts)
 
   proof candidates_suffice(menu, dish, up_to, mixins, sets)
+}
+
+// For each stack that's on offer, the first set of options that comes to it.
+type Attempts = Map<List<Size>, Attempt>
+
+// `set` is a position among the dish's sets.
+data Attempt { set: Size, objection: Objection? }
+
+// Returns the stacks that these sets come to, and how many of the sets are on offer. Tapping what's
+// standard or inherited makes no new stack. The set without those taps comes first, so it shows the
+// same pairs, and covers the others if it's refused.
+fn orders_on_offer(
+  menu: Menu,
+  dish: Size,
+  standard: [Size],
+  sets: [List<Size>],
+) -> (Attempts, Size) {
+  proved require standard == stack(menu, dish, [])
+  proved require has_needs_met(menu, standard)
+
+  claim are_on_offer(menu, dish, sets, result.0)
+  claim every options in sets { is_attempted(menu, dish, options, result.0) }
+
+  var attempts: Attempts = Map(), count: Size = 0
+  for set, options in sets {
+    invariant are_on_offer(menu, dish, sets, attempts)
+    invariant every done in sets[..set] { is_attempted(menu, dish, done, attempts) }
+
+    layers = stack(menu, dish, options)
+    if not attempts.has(layers) {
+      objection = objections.find(menu, dish, standard, layers)
+      if objection?.is_on_offer == false { continue }
+      attempts[layers] = Attempt { set, objection }
+    }
+
+    count += 1
+  }
+
+  (attempts, count)
+}
+
+// Returns each order that's refused, unless one that has just some of its options is too.
+fn smallest_refusals(
+  menu: Menu,
+  dish: Size,
+  sets: [List<Size>],
+  attempts: Attempts,
+) -> List<Refusal> {
+  proved require are_on_offer(menu, dish, sets, attempts)
+
+  claim every listed in result { is_refused(menu, listed.order) }
+  claim if result.is_empty() {
+    every layers, attempt in attempts { attempt.objection is none and cook(menu, layers) succeeds }
+  }
+
+  var refusals = List<Refusal>(), covered = Set<[Size]>(), done: Size = 0
+  for layers, attempt in attempts {
+    invariant if refusals.is_empty() { covered.is_empty() }
+
+    // Sets that aren't on offer are covered too, since one more option may bring in what they lack.
+    for skipped in sets[done..attempt.set] { _ = cover(edit covered, skipped) }
+    done = attempt.set + 1
+    options = sets[attempt.set]
+    if cover(edit covered, options) { continue }
+    mistake = refusal(menu, layers, attempt.objection) else continue
+    covered.add(options)
+    refusals.push(Refusal { order: Selection { dish, options }, mistake })
+  }
+
+  refusals
+}
+
+// Covers a set if it has one option more than one that's covered, and returns whether it does.
+fn cover(edit covered: Set<[Size]>, options: [Size]) -> Bool {
+  from options
+
+  claim if (old covered).is_empty() { covered.is_empty() and not result }
+
+  is_covered = not covered.is_empty()
+    and options.any(extra => covered.has(options.filter(option => option != extra)))
+  if is_covered { covered.add(options) }
+  is_covered
+}
+
+fn refusal(menu: Menu, layers: [Size], objection: Objection?) -> Mistake? {
+  if objection is some(found) { return found.mistake }
+  _ = cook(menu, layers) catch mistake { return mistake }
+  none
+}
+
+// An order that has an objection is refused in any sequence, so it isn't slid.
+fn Findings.slide_each(
+  edit self,
+  slider: Slider,
+  dish: Size,
+  sets: [List<Size>],
+  attempts: Attempts,
+) {
+  spec menu = slider.menu
+
+  proved require identical(slider.ranking.layers[..], menu.layers[..]) and are_real(menu, self)
+  proved require slider.standard == stack(menu, dish, [])
+  proved require are_on_offer(menu, dish, sets, attempts)
+
+  claim are_real(menu, self)
+  claim if @is_clean() {
+    (old self).is_clean() and every layers, attempt in attempts {
+      if attempt.objection is none { is_steady(menu, slider.standard, layers) }
+    }
+  }
+
+  for layers, attempt in attempts {
+    invariant every Slider.passings(_, slid) returned _ { not _rest.has(slid) }
+
+    if attempt.objection is not none { continue }
+    order = Selection { dish, options: sets[attempt.set] }
+    @note(order, slider.passings(layers), proof_only(slider.menu))
+  }
 }
 
 fn Findings.note(edit self, order: Selection, passings: [Passing], menu: ProofOnly<Menu>) {
@@ -179,14 +269,21 @@ fn Findings.note(edit self, order: Selection, passings: [Passing], menu: ProofOn
   }
 }
 
-fn has_one_more_than_any(options: [Size], sets: Set<List<Size>>) -> Bool {
-  options.any(extra => sets.has(options.filter(option => option != extra)))
+// Each stack is that of its set and is allowed. It has an objection just if a helper isn't asked
+// for.
+spec fn are_on_offer(menu: Menu, dish: Size, sets: [List<Size>], attempts: Attempts) -> Bool {
+  every layers, attempt in attempts {
+    sets.get(attempt.set) is some(options)
+      and is_allowed(menu, layers)
+      and (if stack(menu, dish, options) returns whole { whole == layers })
+      and if stack(menu, dish, []) returns plain {
+        (attempt.objection is none) == has_helpers_asked_for(menu, plain, layers)
+      }
+  }
 }
 
-fn refusal(menu: Menu, layers: [Size], objection: objections.Objection?) -> Mistake? {
-  if objection is some(found) { return found.mistake }
-  _ = cook(menu, layers) catch mistake { return mistake }
-  none
+spec fn is_attempted(menu: Menu, dish: Size, options: [Size], attempts: Attempts) -> Bool {
+  if stack(menu, dish, options) returns whole and is_allowed(menu, whole) { attempts.has(whole) }
 }
 
 spec fn is_sound_dish(menu: Menu, dish: Size, up_to: Size) -> Bool {

@@ -98,7 +98,9 @@ pub fn Menu.names(self, layers: [Size]) -> List<Text> { layers.map(layer => @lay
 
 // Returns its methods that the kiosk doesn't call, as they're written.
 pub fn Layer.helpers(self) -> List<Text> {
-  @methods.keys().filter(method => not asked_by_kiosk.has(method))
+  var helpers = @methods.keys()
+  helpers.retain(method => not asked_by_kiosk.has(method))
+  helpers
 }
 
 fn define_foods(written: Declarations) -> Map<Text, Value> {
