@@ -1,19 +1,14 @@
 # mixins
 
-An interpreter for a small object language in which dishes and customer changes are stacked as
-mixins. It finds one consistent order for a menu's layers, and prints each order's assembly list,
-instructions, price and kitchen ticket, with the layers behind every line.
+This program works out what a restaurant's kitchen should make, and what the customer should pay,
+when a dish is ordered with options. It's for the person who writes the menu behind an ordering
+kiosk. A burger that's double, meatless and extra cheesy can come out differently depending on which
+change applies first. Here you write each dish and option once, and the program applies them in one
+consistent order, however the customer taps them. It can also search a whole menu for options that
+clash, before a customer finds them.
 
-    stet build -o tmp/mixins
-    tmp/mixins examples/diner.menu                              # every sample order in the menu
-    tmp/mixins examples/diner.menu burger meatless double       # one order: a dish, then its options
-    tmp/mixins examples/diner.menu burger bacon double --calls  # and each method that ran
-    tmp/mixins examples/diner.menu --check                      # look for clashes in the whole menu
-
-It exits with 1 for a mistake in the menu or an order, or a check that fails, 2 for a wrong command
-line or a file that can't be read, and 3 if output was lost.
-
-## A menu
+## Making an order
+This menu is in examples/burger.menu:
 
 ```
 ingredient bun, beef, tofu, cheese
@@ -39,7 +34,16 @@ mixin double {
 
 order burger with cheesy, meatless, double
 ```
+
+A *mixin* is an option that changes a dish. Dishes and mixins are both *layers*, and an order stacks
+them with the dish at the bottom. In a layer, `next` is the answer from the layers beneath it, and
+`self.patty` is the answer from the topmost layer that defines `patty`.
+
+Build the program with the Stet toolchain, and give it the menu, a dish and any options:
+
 ```
+$ stet build -o tmp/mixins
+$ tmp/mixins examples/burger.menu burger cheesy meatless double
 Order: burger with meatless, double, cheesy
 Layers: burger > meatless > double > cheesy
 
@@ -64,16 +68,45 @@ Ticket
   BURGER
   SUB tofu, cheese, tofu, cheese FOR beef  [meatless, double, cheesy]
 ```
-`Layers` runs from the first to apply, at the bottom, to the last. To trace a line, the dish is
-cooked again as each layer is put on, and what's different is credited to that layer. An Assembly
-line also names every option that the ticket credits with putting its ingredient in, even one that
-did nothing until a later option was on. The options come once each, in layer order.
 
-## The language
+`Layers` runs from the first to apply to the last. The names in brackets are the layers that each
+line came from. The ticket tells the cook how this order differs from the *standard dish*, which is
+the dish with no options.
+
+If you name no dish, the program prints each sample `order` in the file, as in
+`tmp/mixins examples/diner.menu`. Add `--calls` to see each method that ran, and its answer.
+
+## Checking a whole menu
+`--check` tries every order of up to three options. The menu in examples/cafe.menu has some clashes
+for it to find:
+
+```
+$ tmp/mixins examples/cafe.menu --check
+Refused
+  examples/cafe.menu:9:33: can't make burger with no_tomato, bacon: add_before can't find tomato in the list
+
+Unranked
+  no_tomato, bacon in burger with no_tomato, bacon
+    burger > no_tomato > bacon: refused
+    burger > bacon > no_tomato: served
+  happy_hour, coupon in burger with happy_hour, coupon
+    burger > happy_hour > coupon: $3.60
+    burger > coupon > happy_hour: $4.00
+
+Sequence only
+  mayo, ketchup in burger with mayo, ketchup
+
+Orders checked: 42
+```
+
+**Refused** lists the orders that can't be made. **Unranked** lists the pairs of options where it
+matters which applies first, though no rule says. Settle each with `after`, `before` or `excludes`.
+**Sequence only** lists the pairs that just rearrange the same ingredients or steps, and those don't
+fail the check.
+
+## Writing a menu
 A file has `ingredient a, b`, `group name = a, b`, `dish`, `mixin` and `order dish with a, b`, in
-any sequence. Names are lower-case words joined by underscores, and `#` starts a comment. A name
-can hold any letter but no combining mark, so most Hindi and Thai words are refused, as is an ñ
-that's typed as two characters.
+any sequence. Names are lower-case words joined by underscores, and `#` starts a comment.
 
 | After a layer's name | Means |
 |-|-|
@@ -86,6 +119,71 @@ that's typed as two characters.
 Dishes apply before mixins. Whenever the rules leave a choice of what applies next, it's the layer
 that's written first in the file.
 
+A layer's body is methods, written `name = expression`. The kiosk calls `ingredients`, `price` and
+`instructions`, which is empty unless a layer defines it. Any other method is a *helper*, and yours
+to call.
+
+| Expression | Gives |
+|-|-|
+| `next` | this method's answer from the layers beneath |
+| `self.name` | a method's answer from the topmost layer that has it |
+| `2`, `$1.50`, `"text"`, `true`, `cheese`, `patties` | a number, money, text, a truth, an ingredient, a group's list |
+| `[a, b]` | a list. Lists inside it are spliced in, and any one value can stand for a list |
+| `+ - * /`, `== != < <= > >=`, `and or not` | the usual. `+` also joins text to any value but a list |
+| `if c { a } else { b }` | one or the other |
+| `for x in list { e }` | the list of every `e` |
+| `list.has(xs)`, `list.count(xs)` | whether any of its items are among `xs`, or how many |
+| `list.without(xs)`, `list.replace(xs, ys)` | the list with each such item removed, or replaced |
+| `list.add_before(xs, ys)`, `list.add_after(xs, ys)` | the list with `ys` beside each such item |
+
+## What's proved and what's only tested
+`stet prove` proves these for every menu and order. The proofs start after the menu is read and stop
+before the printing, and they don't show that the program never crashes or hangs.
+- Tapping the same options in another sequence gives the same report, or is refused too.
+- A menu that loads has its layers in an order that obeys its rules. Rules are only refused as
+  contradictory if they really go in a circle.
+- An order has its dish, its options, the dish's standard mixins and all that those inherit, once
+  each, and nothing else. What's served comes from one cooking of them, where no method of a layer
+  runs twice.
+- An order of known names is served just when `for`, `excludes` and the rule about unused helpers
+  allow it, and both it and its standard dish can be made.
+- `has`, `count`, `without` and `replace` fail just when they look for a kind of value that a list
+  lacks, unless it's empty.
+- The changes on the ticket turn the standard dish into exactly the order's ingredients and steps.
+- The charges on a bill add up to the price.
+- Each order that a check lists is refused, and each pair that it lists is unranked and makes a
+  difference. A clean check keeps the promise under "What a check tries", apart from one case that's
+  only tested. No check slides the same layers of a dish twice.
+
+Two rules are checked on every run: neither an order's price nor its standard dish's is below zero,
+and no arithmetic overflows.
+
+These are only tested, by examples and by nine slow models on generated menus:
+- reading the menu and the command line, finding each `self.`, and that a sound menu loads, with
+  dishes first and ties in the file's order.
+- what methods compute, which layer `next` and `self` reach, and which reason a refusal gives.
+- which layers a line names, how a bill is split, which ticket line a change goes on, and that the
+  ticket has no needless step lines.
+- all printing, including the ticket's words, which a stand-in cook reads and follows.
+- that a failing check lists every clash, that a Sequence only pair does no more in another order,
+  and which dishes a check takes, which order it shows, its counts and its exit code.
+- one case of a check's promise, where moving a standard mixin leaves the standard dish unable to be
+  made.
+
+`stet prove --list-claims` prints every claim, and `stet test --scripts` runs the tests.
+
+## The fine print
+NOTES.md has the smaller rules that aren't here.
+
+### Exit codes
+The program exits with 1 for a mistake in the menu or an order, or a check that fails. It exits with
+2 for a wrong command line or a file that can't be read, and with 3 if output was lost.
+
+### Names
+A name can hold any letter but no combining mark, so most Hindi and Thai words are refused, as is an
+ñ that's typed as two characters.
+
+### Options for other options
 `for` can name dishes and mixins in any mix, so an option can be for another option:
 
 ```
@@ -103,10 +201,7 @@ mixin extra_crispy for blt, crispy { ... }
 - A dish that comes with such a mixin, but with nothing that it's for, is refused whatever the
   options, even one that would bring in what's missing.
 
-A layer's body is methods, written `name = expression`. The kiosk calls `ingredients`, `price` and
-`instructions`, which is empty unless a layer defines it. Any other method is a *helper*, and yours
-to call.
-
+### Unused helpers
 An order is refused if one of its options, tapped or inherited, defines helpers and no
 `ingredients`, and none of its layers has `self.` and the name of one of those helpers written in
 it: ``can't make salad with meatless: no layer of this order asks for `patty` ``. That reason comes
@@ -119,43 +214,16 @@ after those of `for` and `excludes`, and before any from cooking. The rule doesn
 
 Use `for` to keep such an option to the dishes that it suits.
 
-| Expression | Gives |
-|-|-|
-| `next` | this method's answer from the layers beneath |
-| `self.name` | a method's answer from the topmost layer that has it |
-| `2`, `$1.50`, `"text"`, `true`, `cheese`, `patties` | a number, money, text, a truth, an ingredient, a group's list |
-| `[a, b]` | a list. Lists inside it are spliced in, and any one value can stand for a list |
-| `+ - * /`, `== != < <= > >=`, `and or not` | the usual. `+` also joins text to any value but a list |
-| `if c { a } else { b }` | one or the other |
-| `for x in list { e }` | the list of every `e` |
-| `list.has(xs)`, `list.count(xs)` | whether any of its items are among `xs`, or how many |
-| `list.without(xs)`, `list.replace(xs, ys)` | the list with each such item removed, or replaced |
-| `list.add_before(xs, ys)`, `list.add_after(xs, ys)` | the list with `ys` beside each such item |
-
+### Looking in a list
 `has`, `count`, `without` and `replace` refuse the order if one of `xs` is of a kind that none of
 the list's items is, as in `next.without("onion")` on a list of ingredients. They can't tell that
 of an empty list, so any `xs` will do there.
 
-## The ticket
-It has the dish's name, and only what differs from the standard dish: `NO onion`,
+### Reading a ticket
+A ticket has the dish's name, and only what differs from the standard dish: `NO onion`,
 `SUB tofu FOR beef`, `ADD 2x cheese AFTER beef` and `ADD paper FIRST`. What follows NO, FOR or AFTER
 is always an item of the *standard* dish. If that has several, the line says `EACH beef` or
 `beef #2`, though a plain `NO beef` means all of them.
-
-An ingredient line tells what became of its own item as the options were put on, and names the
-options that did it, in layer order. Whatever an option adds goes on the line of the item that it
-then follows. An order that ends with the standard ingredients has no ingredient lines. If an
-ingredient took two options, as when one says `patty = tofu` and another adds a second `self.patty`,
-its line names both, whichever applies first.
-
-When one option's helper turns the `if` by which another picks an ingredient, its ticket and
-Assembly lines name both too. With `hot { spicy = true }`, the chili from
-`if self.spicy { chili } else { mayo }` names `hot`. An option isn't named if its helper leaves the
-`if` going the same way, or for an ingredient that both branches give. There are two limits:
-- The condition has to look at `self`, directly or through a loop's variable. An `if` that only
-  looks at `next`, such as `if next.has(tofu)`, doesn't name an earlier option that brought tofu.
-- The ingredient has to come out of the `if`. One that picks a number, or where an ingredient goes,
-  isn't followed.
 
 Where one option rewrites several neighboring items at once, those that are still there count as
 kept. Between them, the new items replace the old ones one for one if there are as many. Otherwise
@@ -169,7 +237,28 @@ the options that changed that one. `SKIP` lines come first, in the standard dish
 then the rest by their numbers. The cook strikes out each skipped or moved step, and then puts in
 the others at their numbers, lowest first.
 
-## Checking a whole menu
+### Who's named on a line
+To trace a line, the dish is cooked again as each layer is put on, and what's different is credited
+to that layer. An Assembly line also names every option that the ticket credits with putting its
+ingredient in, even one that did nothing until a later option was on. The options come once each, in
+layer order.
+
+An ingredient line tells what became of its own item as the options were put on, and names the
+options that did it, in layer order. Whatever an option adds goes on the line of the item that it
+then follows, even if it came from `add_before`. An order that ends with the standard ingredients
+has no ingredient lines. If an ingredient took two options, as when one says `patty = tofu` and
+another adds a second `self.patty`, its line names both, whichever applies first.
+
+When one option's helper turns the `if` by which another picks an ingredient, its ticket and
+Assembly lines name both too. With `hot { spicy = true }`, the chili from
+`if self.spicy { chili } else { mayo }` names `hot`. An option isn't named if its helper leaves the
+`if` going the same way, or for an ingredient that both branches give. There are two limits:
+- The condition has to look at `self`, directly or through a loop's variable. An `if` that only
+  looks at `next`, such as `if next.has(tofu)`, doesn't name an earlier option that brought tofu.
+- The ingredient has to come out of the `if`. One that picks a number, or where an ingredient goes,
+  isn't followed.
+
+### What a check tries
 `MENU --check [--up-to N] [DISH...]` takes the named dishes, or else all, once each in layer order.
 On each it tries every set of zero to N mixins (3 by default) that `for` and `excludes` allow, even
 those that come as standard. Smaller sets go first, and then they go in dictionary fashion by layer
@@ -177,23 +266,6 @@ order. Sample orders play no part. So `crispy for bacon` is tried in just the se
 bacon, or on a dish that comes with it. Sets that come to the same layers are each counted, but only
 cooked for the first.
 
-```
-Refused
-  cafe.menu:9:33: can't make burger with no_tomato, bacon: add_before can't find tomato in the list
-
-Unranked
-  no_tomato, bacon in burger with no_tomato, bacon
-    burger > no_tomato > bacon: refused
-    burger > bacon > no_tomato: served
-  happy_hour, coupon in burger with happy_hour, coupon
-    burger > happy_hour > coupon: $3.60
-    burger > coupon > happy_hour: $4.00
-
-Sequence only
-  mayo, ketchup in burger with mayo, ketchup
-
-Orders checked: 42
-```
 - **Refused** has each order that can't be made, unless a listed order of that dish has just some of
   its options. A dish that's refused with no options counts as one order, and is tried no further.
   That includes a base that's only there to be extended, so name the dishes that you sell.
@@ -225,75 +297,3 @@ ingredients and steps it has, or how many.
 - the sequence of the ingredients and steps, or which layers a line names. Wrapping a burger before
   frying its bacon is listed under Sequence only, and passes.
 - whether a price is the one that you meant, or a ranked pair is the right way around.
-
-## How sure it is
-These rules are proved, for every menu and order. The proofs start from the menu and the order as
-they were read, and stop before the printing. They don't show that the program never crashes or
-hangs. The standard dish is the dish with no options.
-
-Menus and orders:
-- Tapping the same options in another sequence gives the same report, or is refused too. The words
-  of a refusal may differ.
-- A menu that loads has every layer that was written, placed as its `extends`, `after`, `before` and
-  `for` ask. Each keeps just the `extends`, `with`, `for` and `excludes` that were written for it.
-- Rules are only refused as contradictory if they really go in a circle. It's only tested that a
-  sound menu loads, and that dishes go first and ties follow the file.
-- An order has each of its layers once, in the menu's one order. They are the dish, the options, the
-  mixins that the dish comes with and all that those inherit, and nothing else.
-- A mixin that has a `for` is never served without at least one of the layers that it names. That's
-  about layers and not ingredients: `crispy for bacon` is still served if another option takes the
-  bacon off.
-- An option with helpers and no `ingredients` is only served if a layer of the order asks for one of
-  them. Finding each `self.` in a layer's methods is only tested.
-- An order of known names is served if, and only if, that rule, `for` and `excludes` allow it, and
-  both it and its standard dish can be cooked. The exception is a dish that lacks what its own mixin
-  is for, which is always refused. Which reason a refusal gives is only tested.
-- `has`, `count`, `without` and `replace` fail just when the list isn't empty, and lacks the kind of
-  a value that they look for.
-- What's served and its price come from one cooking of all the order's layers. In a cooking, no
-  method of a layer runs twice, however often it's called.
-
-Tickets and bills:
-- The changes on the ticket's ingredient lines turn the standard dish's ingredients into exactly the
-  order's. No two lines disagree about an item, and an order with the standard ingredients has none.
-- Striking out the ticket's skipped and moved steps, and putting in the others at their numbers,
-  turns the standard dish's steps into exactly the order's. The skips come first, in the standard
-  dish's sequence, and then the rest by number. It's only tested that a moved step isn't told as a
-  `SKIP` and a `STEP`, and that an order with the standard steps has no step lines.
-- The charges on a bill add up to the price. How it's split among them is only tested.
-
-Checks:
-- If a check finds nothing refused or unranked, its promise holds for every allowed set of up to N
-  mixins, including those that are only allowed together. One case is only tested: that it notices
-  when moving a standard mixin leaves the standard dish unable to be made.
-- Each order that a check finds refused is refused.
-- It slides the same layers of a dish only once, however many sets of options come to them.
-- No rule ranks a pair that a check lists, and swapping the two makes a difference in some allowed
-  order. Under Unranked, that's to the price, the contents or whether it's served. Under Sequence
-  only, it's to the sequence.
-- The rest of a check is only tested: that one which fails lists every clash, that a Sequence only
-  pair does no more in another order, which dishes are taken, which order is shown, the counts and
-  the exit code.
-
-Checked on every run: neither an order's price nor its standard dish's is below zero, and no
-arithmetic overflows. It's proved that no order is served without that check of its prices.
-
-Only tested: reading the menu and the command line, what methods compute and which layer `next` and
-`self` reach, which ticket line an ingredient goes on, which layers a line names, and all printing.
-That includes the ticket's words and its `#2`, which a stand-in cook reads and follows. Beside the
-examples, there are nine slow models, on generated menus:
-- One gives whole reports and refusals, for menus with inherited dishes, `with`, `for`, `excludes`
-  and instructions. The cook follows the step lines too, and gives up if there's anything to guess.
-- One gives the bill when discounts take a subtotal below zero, and nothing else in the report may
-  depend on prices.
-- One follows steps that have the same words, and each step line has to name who changed its own.
-- One follows each line of the Assembly and the Instructions through options that do several things
-  at once. An option has to be named on the lines that it put in, and on none that it left alone.
-- One gives the exact ingredient lines, for options that only define `ingredients`.
-- One follows who put in each ingredient when options override `patty`, and the line that asks for
-  it and its Assembly line have to name them. Like ingredients that can't be told apart are checked
-  together.
-- One says who chose a second patty on dishes that come with mixins. There, a coupon may change no
-  Assembly or ticket line, wherever it's written.
-- One says which options turn an `if`, from above it or beneath.
-- One gives the whole output of a check, for two dishes and five mixins with every kind of rule.
