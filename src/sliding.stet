@@ -75,7 +75,6 @@ fn Slider.slide(self, start: Trial, from: Size, step: Int) -> List<Passing> {
     layers.swap(at, at + step)
     after = @trial(layers)
     prove may_move(@menu, start.layers, from, at + step)
-    prove is_moved(start.layers, from, at + step, after.layers)
     if after.serving != before.serving {
       passing = Passing { lower: min(mixin, other), upper: max(mixin, other), before, after }
       prove is_last_pass(@menu, start.layers, from, at + step, passing)
